@@ -125,3 +125,15 @@ pub proof fn in_a_half(outer: Block, inner: Block) {
   nested_or_apart(outer.lower(), inner)
   nested_or_apart(outer.upper(), inner)
 }
+
+// An address that fits in `width` bits still does when some of those bits are freed.
+pub proof fn stays_in_width(address: U128, free_bits: BitCount, width: BitCount) {
+  require free_bits <= width, Block.around(u128.zero, width).contains(address)
+  claim Block.around(u128.zero, width).covers(Block.around(address, free_bits))
+
+  wide = u128.max_value.shr(128 - width)
+  narrow = u128.max_value.shr(128 - free_bits)
+  prove narrow.bit_or(wide) == wide by bits
+  prove Block.around(u128.zero, width).last == wide
+  prove address.bit_or(wide) == wide
+}

@@ -1,0 +1,45 @@
+import prefixes { Address, Malformed, Prefix, Width }
+import u128 { U128 }
+
+test "a prefix knows its ends" {
+  prefix = Prefix.parse("101*****")
+  expect prefix.width == 8 and prefix.length() == 3
+  expect prefix.first() == Address.of(8, 160) and prefix.last() == Address.of(8, 191)
+  expect "{Prefix.parse("10.0.0.0/8").last()}" == "10.255.255.255"
+  expect Prefix.parse("::/0").last().number == u128.max_value
+}
+
+test "a number or a length has to fit the width" {
+  expect Address.of(8, 256) is none
+  expect Address.of_u128(64, U128 { high: 1 }) is none
+  expect Prefix.containing(Address.parse("1011"), each(-1, 5, Int.min_value())) is none
+}
+
+test "a prefix holds nothing of another width" {
+  expect not Prefix.everything(32).contains(Address.parse("::1"))
+  expect not Prefix.everything(8).covers(Prefix.everything(4))
+}
+
+test "text prints as it was read" {
+  text = each("*", "0", "10**", "0.0.0.0/0", "192.0.2.1/32", "2001:db8::/32", "::ffff:10.0.0.0/104")
+  expect "{Prefix.parse(text)}" == text
+}
+
+test "any address or prefix reads back" (width: Width, number: U128, length: u8) {
+  address = try Address.of_u128(width, number.shr(128 - width))
+  expect Address.parse("{address}") == address and Address.parse(address.bits()) == address
+
+  prefix = try Prefix.containing(address, length % (width + 1))
+  expect prefix.length() == length % (width + 1)
+  expect Prefix.parse("{prefix}") == prefix and Prefix.parse(prefix.bits()) == prefix
+}
+
+test "malformed text is refused" {
+  text = each("", "1*0", "102", " 1", "é*", "10.1.2.3/8", "10.0.0.0/33", "1".repeat(129))
+  expect Prefix.parse(text) fails Malformed { .. }
+  expect Address.parse(text) fails Malformed { .. }
+}
+
+test "a prefix can be a key" {
+  expect Set.of([Prefix.parse("1*"), Prefix.parse("10"), Prefix.parse("1*")]).size == 2
+}
