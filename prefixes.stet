@@ -3,11 +3,12 @@
 
 pub module
 
-part notation
+part notation, table
 
 import addr
 import u128 { U128 }
 import ./core/blocks { Block }
+import ./core/trie { Trie }
 
 // The number of bits in an address, such as 32 for IPv4 or 128 for IPv6.
 pub type Width = Int where 1 <= it <= 128
@@ -21,6 +22,17 @@ pub type Prefix { pub readonly width: Width, block: Block }
   claim space(@width).covers(@block)
 
 Prefix is Equal
+
+// An address, a prefix or a table was used with one of another width.
+pub data WrongWidth { expected: Width, found: Width }
+
+WrongWidth is Shown {
+  fn text(self) -> Text { "expected a width of {@expected} bits, but found {@found}" }
+}
+
+fn check_width(expected: Width, found: Width) fails WrongWidth {
+  if found != expected { fail WrongWidth { expected, found } }
+}
 
 // All the addresses of a width.
 fn space(width: Width) -> Block { Block.around(u128.zero, width) }

@@ -55,6 +55,12 @@ pub fn Block.upper(self) -> Block {
 pub fn Block.span(self, later: Block) -> Block {
   proved require @is_before(later)
   claim result.lower().covers(self) and result.upper().covers(later)
+  claim every region: Block {
+    if region.covers(self) and region.covers(later) { region.covers(result) }
+  } by {
+    nested_or_apart(region, result)
+    in_a_half(result, region)
+  }
 
   span = Block.between(@first, later.first)
   proof nested_or_apart(span, self)

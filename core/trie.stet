@@ -1,0 +1,141 @@
+// A table's entries, as a binary trie that skips the levels at which nothing happens. A node either
+// holds an entry or joins two others, so there are fewer than two nodes for each entry.
+
+import ./blocks { Block }
+
+pub type Trie<V: Owned + Copy> = empty | node(Node<V>)
+
+pub type Node<V: Owned + Copy> {
+  pub readonly block: Block,
+  pub readonly value: V?,
+  pub readonly lower: Trie<V>,
+  pub readonly upper: Trie<V>,
+}
+  claim @lower.is_within(@block.lower()) and @upper.is_within(@block.upper())
+  claim if @block.is_single() { @lower is :empty and @upper is :empty }
+
+pub spec fn Trie.is_within(self, region: Block) -> Bool {
+  if self is :node(node) { region.covers(node.block) } else { true }
+}
+
+// The value of the entry for exactly this block.
+pub spec fn Trie.stored(self, block: Block) -> V? {
+  :node(node) = self else return none
+  if not node.block.covers(block) { return none }
+  if node.block == block { return node.value }
+  node.lower.stored(block) else node.upper.stored(block)
+}
+
+// The number of entries.
+pub spec fn Trie.count(self) -> Int {
+  claim result >= 0
+
+  :node(node) = self else return 0
+  Int(node.value is not none) + node.lower.count() + node.upper.count()
+}
+
+pub fn Trie.get(self, block: Block) -> read V? {
+  claim identical(result, @stored(block))
+  claim terminates
+
+  :node(node) = self else return none
+  if not node.block.covers(block) { return none }
+  if node.block == block { return try node.value }
+  proof blocks.in_a_half(node.block, block)
+  if node.block.lower().covers(block) { node.lower.get(block) } else { node.upper.get(block) }
+}
+
+// Returns the value that the block had before.
+pub fn Trie.insert(edit self, block: Block, take value: V) -> V? {
+  claim identical(result, (old self).stored(block))
+  claim every other: Block {
+    identical(
+      @stored(other),
+      if other == block { some(old value) } else { (old self).stored(other) },
+    )
+  }
+
+  claim @count() == (old self).count() + Int(result is none)
+  claim every region: Block {
+    if (old self).is_within(region) and region.covers(block) { @is_within(region) }
+  }
+
+  claim terminates
+
+  if edit self is :node(node) and node.block.covers(block) {
+    if node.block == block { return replace(edit node.value, value) }
+    proof blocks.in_a_half(node.block, block)
+    if node.block.lower().covers(block) { return node.lower.insert(block, value) }
+    return node.upper.insert(block, value)
+  }
+
+  self = :node(replace(edit self, :empty).with_outside(block, value))
+  none
+}
+
+// Adds an entry for a block that isn't inside the top node.
+fn Trie.with_outside(take self, block: Block, take value: V) -> Node<V> {
+  proved require not (self is :node(top) and top.block.covers(block))
+
+  :node(node) = take self else return Node.leaf(block, value)
+  proof blocks.nested_or_apart(block, node.block)
+  proof blocks.in_a_half(block, node.block)
+  if block.is_before(node.block) { return Node.fork(Node.leaf(block, value), node) }
+  if node.block.is_before(block) { return Node.fork(node, Node.leaf(block, value)) }
+
+  if block.lower().covers(node.block) {
+    Node { block, value, lower: :node(node), upper: :empty }
+  } else {
+    Node { block, value, lower: :empty, upper: :node(node) }
+  }
+}
+
+fn Node.leaf(block: Block, take value: V) -> Node<V> {
+  Node { block, value, lower: :empty, upper: :empty }
+}
+
+fn Node.fork(take lower: Node<V>, take upper: Node<V>) -> Node<V> {
+  proved require lower.block.is_before(upper.block)
+
+  block = lower.block.span(upper.block)
+  Node { block, value: none, lower: :node(lower), upper: :node(upper) }
+}
+
+// Returns the value that the block had.
+pub fn Trie.remove(edit self, block: Block) -> V? {
+  claim identical(result, (old self).stored(block))
+  claim every other: Block {
+    identical(@stored(other), if other == block { none } else { (old self).stored(other) })
+  }
+
+  claim @count() == (old self).count() - Int(result is not none)
+  claim every region: Block {
+    if (old self).is_within(region) { @is_within(region) }
+  }
+
+  claim terminates
+
+  :node(node) = edit self else return none
+  if not node.block.covers(block) { return none }
+
+  proof blocks.in_a_half(node.block, block)
+  removed = if node.block == block {
+    node.value.take()
+  } else if node.block.lower().covers(block) {
+    node.lower.remove(block)
+  } else {
+    node.upper.remove(block)
+  }
+
+  if node.value is none and (node.lower is :empty or node.upper is :empty) {
+    child = if node.lower is :empty {
+      replace(edit node.upper, :empty)
+    } else {
+      replace(edit node.lower, :empty)
+    }
+
+    self = child
+  }
+
+  removed
+}
