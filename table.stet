@@ -13,9 +13,16 @@ pub type Table<V: Owned + Copy> {
 }
   claim @trie.is_within(space(@width)) and @size == @trie.count()
 
+pub data Entry<V: Owned + Copy> { prefix: Prefix, value: V }
+
 // For claims: the value of the entry for exactly this prefix.
 pub spec fn Table.stored(self, prefix: Prefix) -> V? {
   if prefix.width == @width { @trie.stored(prefix.block) } else { none }
+}
+
+// For claims: what the table says of an address. `longest_match` claims which entry that is from.
+pub spec fn Table.answer(self, address: Address) -> V? {
+  if address.width == @width { @trie.answer(address.number) } else { none }
 }
 
 pub fn Table.new(width: Width) -> Table<V> {
@@ -32,6 +39,59 @@ pub fn Table.get(self, prefix: Prefix) -> read V? fails WrongWidth {
 
   check_width(@width, prefix.width)
   @trie.get(prefix.block)
+}
+
+// Returns the value of the longest prefix that matches the address, or none if it's uncovered.
+pub fn Table.lookup(self, address: Address) -> read V? fails WrongWidth {
+  claim fails == (address.width != @width)
+  claim if succeeds { identical(result, @answer(address)) }
+
+  check_width(@width, address.width)
+  node = try @trie.longest_match(address.number)
+  try node.value
+}
+
+// The same as `lookup`, but also says which prefix it was.
+pub fn Table.longest_match(self, address: Address) -> Entry<V>? fails WrongWidth {
+  claim fails == (address.width != @width)
+  claim if succeeds {
+    if result is some(entry) {
+      entry.prefix.contains(address)
+        and identical(@stored(entry.prefix), some(entry.value))
+        and identical(@answer(address), some(entry.value))
+    } else {
+      @answer(address) is none
+    }
+  }
+
+  claim if succeeds {
+    every prefix: Prefix {
+      if prefix.contains(address) and @stored(prefix) is not none {
+        result is some(entry) and prefix.covers(entry.prefix)
+      }
+    }
+  }
+
+  check_width(@width, address.width)
+  node = try @trie.longest_match(address.number)
+  Entry { prefix: Prefix { width: @width, block: node.block }, value: try node.value }
+}
+
+// Returns the entries in order of their first addresses, with a prefix before those inside it.
+pub fn Table.entries(self) -> List<Entry<V>> {
+  claim result.size == @size
+  claim every entry in result { identical(@stored(entry.prefix), some(entry.value)) }
+  claim every prefix: Prefix {
+    if @stored(prefix) is not none {
+      any entry in result { entry.prefix == prefix }
+    }
+  } by {
+    @trie.lists_every_entry(prefix.block)
+  }
+
+  var items = List<(Block, V)>()
+  @trie.list_into(edit items)
+  items.map(((block, value)) => Entry { prefix: Prefix { width: @width, block }, value })
 }
 
 // Gives a prefix a value, and returns the one that this replaces.

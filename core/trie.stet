@@ -1,6 +1,7 @@
 // A table's entries, as a binary trie that skips the levels at which nothing happens. A node either
 // holds an entry or joins two others, so there are fewer than two nodes for each entry.
 
+import u128 { U128 }
 import ./blocks { Block }
 
 pub type Trie<V: Owned + Copy> = empty | node(Node<V>)
@@ -26,6 +27,13 @@ pub spec fn Trie.stored(self, block: Block) -> V? {
   node.lower.stored(block) else node.upper.stored(block)
 }
 
+// The value of the deepest entry that contains the address.
+pub spec fn Trie.answer(self, address: U128) -> V? {
+  :node(node) = self else return none
+  if not node.block.contains(address) { return none }
+  node.lower.answer(address) else node.upper.answer(address) else node.value
+}
+
 // The number of entries.
 pub spec fn Trie.count(self) -> Int {
   claim result >= 0
@@ -43,6 +51,68 @@ pub fn Trie.get(self, block: Block) -> read V? {
   if node.block == block { return try node.value }
   proof blocks.in_a_half(node.block, block)
   if node.block.lower().covers(block) { node.lower.get(block) } else { node.upper.get(block) }
+}
+
+// Returns the node of the smallest entry that contains the address.
+pub fn Trie.longest_match(self, address: U128) -> read Node<V>? {
+  claim if result is some(found) {
+    found.block.contains(address)
+      and found.value is not none
+      and identical(found.value, @stored(found.block))
+      and identical(found.value, @answer(address))
+  } else {
+    @answer(address) is none
+  }
+
+  claim every block: Block {
+    if block.contains(address) and @stored(block) is not none {
+      result is some(found) and block.covers(found.block)
+    }
+  }
+
+  claim terminates
+
+  :node(node) = self else return none
+  if not node.block.contains(address) { return none }
+
+  deeper = if node.block.lower().contains(address) {
+    node.lower.longest_match(address)
+  } else {
+    node.upper.longest_match(address)
+  }
+
+  if deeper is none and node.value is not none { node } else { deeper }
+}
+
+// The entries in order of their first addresses, with a block before those inside it.
+pub spec fn Trie.listed(self) -> [(Block, V)] {
+  claim result.size == @count()
+  claim every item in result { identical(@stored(item.0), some(item.1)) }
+
+  :node(node) = self else return []
+  own = if node.value is some(value) { [(node.block, value)].list() } else { [] }
+  own + node.lower.listed() + node.upper.listed()
+}
+
+pub fn Trie.list_into(self, edit items: List<(Block, V)>) {
+  claim identical(items, old items + @listed())
+  claim terminates
+
+  :node(node) = self else return
+  if node.value is some(value) { items.push((node.block, value)) }
+  node.lower.list_into(edit items)
+  node.upper.list_into(edit items)
+}
+
+pub proof fn Trie.lists_every_entry(self, block: Block) {
+  claim if @stored(block) is not none {
+    any item in @listed() { item.0 == block }
+  }
+
+  if self is :node(node) {
+    node.lower.lists_every_entry(block)
+    node.upper.lists_every_entry(block)
+  }
 }
 
 // Returns the value that the block had before.

@@ -1,7 +1,7 @@
 // A slow, plain table to check the package against. It's written from the spec's words, over rows
 // of bits as text, and shares no code with the package.
 
-import prefixes { Address, Prefix, Table }
+import prefixes { Prefix, Table }
 
 // With so few bits and values, generated entries often nest, touch and agree.
 pub const model_width = 5
@@ -41,4 +41,27 @@ pub fn all_prefixes(width: Size = model_width) -> List<Text> {
   }
 
   rows
+}
+
+// Every address, lowest first.
+pub fn all_addresses(width: Size = model_width) -> List<Text> {
+  List.filled_by(1 << width, number => number.to_radix(2, width))
+}
+
+pub fn model_of(entries: [(Leading, Color)]) -> Model {
+  Map.of(entries, ((leading, color)) => (bits_of(leading), color))
+}
+
+pub fn Window.table(self, model: Model) -> Table<Color> {
+  var table = Table<Color>.new(@width())
+  for bits, color in model { table.insert(@prefix(bits), color) }
+  table
+}
+
+pub fn longest_matching(model: Model, address: Str) -> Text? {
+  model.keys().filter(bits => address.starts_with(bits)).max_by(bits => bits.size)
+}
+
+pub fn answer(model: Model, address: Str) -> Color? {
+  model.get(try longest_matching(model, address))
 }

@@ -1,5 +1,7 @@
-import prefixes { Address, Prefix, Table, WrongWidth }
-import ./model { Color, Leading, Model, all_prefixes, bits_of, windows }
+import prefixes { Address, Entry, Prefix, Table, WrongWidth }
+import ./model as plain {
+  Color, Leading, Model, all_addresses, all_prefixes, bits_of, model_of, windows,
+}
 
 type Step = insert(Leading, Color) | remove(Leading)
 
@@ -26,11 +28,36 @@ test "a table keeps its entries as a Map does" (steps: List<Step>) {
   }
 }
 
-test "a prefix of another width is refused" {
+test "the longest matching prefix decides" (entries: List<(Leading, Color)>) {
+  model = model_of(entries)
+  for window in windows {
+    table = window.table(model)
+    for bits in all_addresses() {
+      longest = plain.longest_matching(model, bits).map(found => window.prefix(found))
+      for address in [window.prefix(bits).first(), window.prefix(bits).last()] {
+        expect table.lookup(address) == plain.answer(model, bits)
+        expect table.longest_match(address)?.prefix == longest
+      }
+    }
+  }
+}
+
+test "entries are listed in order" (entries: List<(Leading, Color)>) {
+  model = model_of(entries)
+  sorted = model.entry_list().sorted_by(entry => entry.key[..])
+  for window in windows {
+    expect window.table(model).entries()
+      == sorted.map(entry => Entry { prefix: window.prefix(entry.key), value: entry.value })
+  }
+}
+
+test "an address or a prefix of another width is refused" {
   var table = Table<Text>.new(32)
   everything = Prefix.parse("::/0")
   expect table.insert(everything, "six") fails WrongWidth { expected: 32, found: 128 }
   expect table.get(everything) fails WrongWidth { .. }
   expect table.remove(everything) fails WrongWidth { .. }
+  expect table.lookup(Address.parse("::1")) fails WrongWidth { .. }
+  expect table.longest_match(Address.parse("::1")) fails WrongWidth { .. }
   expect table.size == 0
 }
