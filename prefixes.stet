@@ -9,6 +9,7 @@ import addr
 import u128 { U128 }
 import ./core/blocks { Block }
 import ./core/trie { Trie }
+import ./core/views { View }
 
 // The number of bits in an address, such as 32 for IPv4 or 128 for IPv6.
 pub type Width = Int where 1 <= it <= 128

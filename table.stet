@@ -134,3 +134,23 @@ pub fn Table.remove(edit self, prefix: Prefix) -> ignorable V? fails WrongWidth 
   if removed is not none { @size -= 1 }
   removed
 }
+
+// Returns the lowest address that the two tables answer differently, or none if there isn't one. An
+// address that only one of them covers counts, and which entries give the answers doesn't.
+pub fn Table.first_difference<V: Owned + Copy + Equal>(self, other: Table<V>) -> Address?
+    fails WrongWidth {
+  claim fails == (other.width != @width)
+  claim if succeeds and result is some(found) { @answer(found) != other.answer(found) }
+  claim if succeeds {
+    every address: Address {
+      if @answer(address) != other.answer(address) {
+        result is some(found) and found.number <= address.number
+      }
+    }
+  }
+
+  check_width(@width, other.width)
+  Address { width: @width, number: try @view().first_difference(other.view()) }
+}
+
+fn Table.view(self) -> View<V> { View.of(@trie, space(@width)) }

@@ -24,6 +24,8 @@ pub fn Block.around(address: U128, free_bits: BitCount) -> Block {
 // The number of trailing bits in which the block's addresses differ.
 pub fn Block.free_bits(self) -> BitCount { @first.bit_xor(@last).bit_width() }
 
+pub spec fn Block.size(self) -> Int { @last.value() - @first.value() + 1 }
+
 pub fn Block.is_single(self) -> Bool { @first == @last }
 
 pub fn Block.contains(self, address: U128) -> Bool { @first <= address <= @last }
