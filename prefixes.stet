@@ -8,6 +8,7 @@ part notation, table
 import addr
 import u128 { U128 }
 import ./core/blocks { Block }
+import ./core/covers
 import ./core/trie { Trie }
 import ./core/views { View }
 
@@ -76,4 +77,64 @@ pub fn Prefix.contains(self, address: Address) -> Bool {
 // Whether every address of `other` is in this prefix.
 pub fn Prefix.covers(self, other: Prefix) -> Bool {
   other.width == @width and @block.covers(other.block)
+}
+
+// Returns the addresses of this prefix that aren't in `hole`, as the fewest prefixes, lowest first.
+pub fn Prefix.subtract(self, hole: Prefix) -> List<Prefix> fails WrongWidth {
+  claim fails == (hole.width != @width)
+  claim if succeeds {
+    is_ascending(result) and every address: Address {
+      holds(result, address) == (@contains(address) and not hole.contains(address))
+    }
+  }
+
+  check_width(@width, hole.width)
+  var taken = Table<()>.new(@width)
+  taken.insert(hole, ())
+  taken.gaps_in(self)
+}
+
+// A range's last address is lower than its first.
+pub data BackwardRange { first: Address, last: Address }
+
+BackwardRange is Shown {
+  fn text(self) -> Text { "the range from {@first} to {@last} runs backward" }
+}
+
+// Returns the addresses from `first` to `last`, including both, as the fewest prefixes, lowest
+// first.
+pub fn from_range(first: Address, last: Address) -> List<Prefix> fails WrongWidth | BackwardRange {
+  claim fails == (last.width != first.width or last.number < first.number)
+  claim if succeeds {
+    is_ascending(result) and every address: Address {
+      holds(result, address)
+        == (address.width == first.width and first.number <= address.number <= last.number)
+    }
+  }
+
+  check_width(first.width, last.width)
+  if last.number < first.number { fail BackwardRange { first, last } }
+  as_prefixes(covers.range(space(first.width), first.number, last.number), first.width)
+}
+
+fn as_prefixes(list: [Block], width: Width) -> List<Prefix> {
+  proved require covers.is_laid_out(list, space(width))
+  claim is_ascending(result)
+  claim every address: Address {
+    holds(result, address) == (address.width == width and covers.holds(list, address.number))
+  }
+
+  list.map(block => Prefix { width, block })
+}
+
+// For claims: whether any of the prefixes contains the address.
+pub spec fn holds(list: [Prefix], address: Address) -> Bool {
+  any prefix in list { prefix.contains(address) }
+}
+
+// For claims: whether each prefix ends before the later ones begin.
+pub spec fn is_ascending(list: [Prefix]) -> Bool {
+  every i in 0..list.size {
+    every j in 0..i { list[j].block.is_before(list[i].block) }
+  }
 }

@@ -154,3 +154,26 @@ pub fn Table.first_difference<V: Owned + Copy + Equal>(self, other: Table<V>) ->
 }
 
 fn Table.view(self) -> View<V> { View.of(@trie, space(@width)) }
+
+// Returns the addresses that no entry matches, as the fewest prefixes, lowest first.
+pub fn Table.gaps(self) -> List<Prefix> {
+  claim is_ascending(result)
+  claim every address: Address {
+    holds(result, address) == (address.width == @width and @answer(address) is none)
+  }
+
+  as_prefixes(covers.gaps(@view(), space(@width)), @width)
+}
+
+// The same as `gaps`, but only inside one prefix.
+pub fn Table.gaps_in(self, within: Prefix) -> List<Prefix> fails WrongWidth {
+  claim fails == (within.width != @width)
+  claim if succeeds {
+    is_ascending(result) and every address: Address {
+      holds(result, address) == (within.contains(address) and @answer(address) is none)
+    }
+  }
+
+  check_width(@width, within.width)
+  as_prefixes(covers.gaps(@view(), within.block), @width)
+}

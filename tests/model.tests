@@ -65,3 +65,13 @@ pub fn longest_matching(model: Model, address: Str) -> Text? {
 pub fn answer(model: Model, address: Str) -> Color? {
   model.get(try longest_matching(model, address))
 }
+
+// The fewest prefixes for a set of addresses are those that lie in it, and aren't inside another
+// that does.
+pub fn Window.fewest_prefixes(self, is_in_set: fn(Str) -> Bool) -> List<Prefix> {
+  outside = all_addresses().filter(address => not is_in_set(address))
+  inside = all_prefixes().filter(bits => not outside.any(address => address.starts_with(bits)))
+  largest =
+    inside.filter(bits => not inside.any(other => other != bits and bits.starts_with(other)))
+  largest.sorted().map(bits => @prefix(bits))
+}
