@@ -8,6 +8,7 @@ part notation, table
 import addr
 import u128 { U128 }
 import ./core/blocks { Block }
+import ./core/carving
 import ./core/covers
 import ./core/trie { Trie }
 import ./core/views { View }

@@ -135,6 +135,22 @@ pub fn Table.remove(edit self, prefix: Prefix) -> ignorable V? fails WrongWidth 
   removed
 }
 
+// Uncovers the addresses in `hole`, and leaves every other answer as it was. The entries inside the
+// hole are dropped, and those around it are split into the pieces that remain.
+pub fn Table.carve(edit self, hole: Prefix) fails WrongWidth {
+  claim fails == (hole.width != @width) and @width == old @width
+  claim if fails { identical(self, old self) }
+  claim every address: Address {
+    identical(
+      @answer(address),
+      if hole.contains(address) { none } else { (old self).answer(address) },
+    )
+  }
+
+  check_width(@width, hole.width)
+  @size += carving.carve(edit @trie, space(@width), none, hole.block)
+}
+
 // Returns the lowest address that the two tables answer differently, or none if there isn't one. An
 // address that only one of them covers counts, and which entries give the answers doesn't.
 pub fn Table.first_difference<V: Owned + Copy + Equal>(self, other: Table<V>) -> Address?

@@ -209,3 +209,82 @@ pub fn Trie.remove(edit self, block: Block) -> V? {
 
   removed
 }
+
+pub fn Trie.count_entries(self) -> Int {
+  claim result == @count()
+  claim terminates
+
+  :node(node) = self else return 0
+  Int(node.value is not none) + node.lower.count_entries() + node.upper.count_entries()
+}
+
+// Whether a trie is made of an entry for the whole region, if there's a value, and of two halves.
+pub spec fn Trie.is_made_of(
+  self,
+  region: Block,
+  value: V?,
+  lower: Trie<V>,
+  upper: Trie<V>,
+) -> Bool {
+  @is_within(region)
+    and lower.is_within(region.lower())
+    and upper.is_within(region.upper())
+    and (not region.is_single() or lower is :empty and upper is :empty)
+    and @count() == Int(value is not none) + lower.count() + upper.count()
+    and every address: U128 {
+      if region.contains(address) {
+        identical(@answer(address), lower.answer(address) else upper.answer(address) else value)
+      }
+    }
+}
+
+// Takes the trie apart, into the region's own value and the entries in each half.
+pub fn Trie.split(take self, region: Block) -> (V?, Trie<V>, Trie<V>) {
+  proved require @is_within(region)
+  claim (old self).is_made_of(region, result.0, result.1, result.2)
+
+  :node(node) = take self else return (none, :empty, :empty)
+  if node.block == region { return (node.value, node.lower, node.upper) }
+
+  proof blocks.in_a_half(region, node.block)
+  if region.lower().covers(node.block) {
+    (none, :node(node), :empty)
+  } else {
+    (none, :empty, :node(node))
+  }
+}
+
+// The opposite of `split`.
+pub fn Trie.join(
+  region: Block,
+  take value: V?,
+  take lower: Trie<V>,
+  take upper: Trie<V>,
+) -> Trie<V> {
+  proved require lower.is_within(region.lower()), upper.is_within(region.upper())
+  proved require not region.is_single() or lower is :empty and upper is :empty
+  claim result.is_made_of(region, old value, old lower, old upper)
+
+  if value is none and lower is :empty { return upper }
+  if value is none and upper is :empty { return lower }
+  :node(Node { block: region, value, lower, upper })
+}
+
+// Makes `value` the answer for the region's uncovered addresses. Returns whether that added an
+// entry.
+pub fn Trie.fall_back_on(edit self, region: Block, take value: V?) -> Bool {
+  proved require @is_within(region)
+  claim @is_within(region) and @count() == (old self).count() + Int(result)
+  claim if old value is none { not result }
+  claim every address: U128 {
+    if region.contains(address) {
+      identical(@answer(address), (old self).answer(address) else old value)
+    }
+  }
+
+  if value is none { return false }
+  (own, lower, upper) = replace(edit self, :empty).split(region)
+  is_new = own is none
+  self = Trie.join(region, own else value, lower, upper)
+  is_new
+}

@@ -1,4 +1,4 @@
-import u128 { U128 }
+import ./carving
 
 fn Trie.has_no_idle_node(self) -> Bool {
   :node(node) = self else return true
@@ -7,11 +7,18 @@ fn Trie.has_no_idle_node(self) -> Bool {
     and node.upper.has_no_idle_node()
 }
 
-test "every node holds an entry or joins two others" (steps: List<(Bool, u8, u8)>) {
+type Action = insert | remove | carve
+
+test "every node holds an entry or joins two others" (steps: List<(Action, u8, u8)>) {
   var trie = Trie<Int>.empty
-  for (is_insert, address, free_bits) in steps {
+  for (action, address, free_bits) in steps {
     block = Block.around(U128 { low: address % 16 }, free_bits % 5)
-    _ = if is_insert { trie.insert(block, 0) } else { trie.remove(block) }
+    match action {
+      :insert => _ = trie.insert(block, 0)
+      :remove => _ = trie.remove(block)
+      :carve => _ = carving.carve(edit trie, Block.around(u128.zero, 8), none, block)
+    }
+
     expect trie.has_no_idle_node()
   }
 }
