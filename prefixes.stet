@@ -9,6 +9,7 @@ import addr
 import u128 { U128 }
 import ./core/blocks { Block }
 import ./core/carving
+import ./core/compression
 import ./core/covers
 import ./core/trie { Trie }
 import ./core/views { View }

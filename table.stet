@@ -151,6 +151,21 @@ pub fn Table.carve(edit self, hole: Prefix) fails WrongWidth {
   @size += carving.carve(edit @trie, space(@width), none, hole.block)
 }
 
+// Returns a table with the fewest entries that gives every address the same answer as this one, and
+// leaves the same addresses uncovered.
+pub fn Table.compressed<V: Owned + Copy + Key>(self) -> Table<V> {
+  claim result.has_same_answers(self)
+
+  root = compression.compress(@trie, space(@width))
+  Table { width: @width, size: root.count_entries(), trie: root }
+}
+
+// For claims: whether the two agree on every address, including on which are uncovered.
+pub spec fn Table.has_same_answers(self, other: Table<V>) -> Bool {
+  other.width == @width
+    and every address: Address { identical(@answer(address), other.answer(address)) }
+}
+
 // Returns the lowest address that the two tables answer differently, or none if there isn't one. An
 // address that only one of them covers counts, and which entries give the answers doesn't.
 pub fn Table.first_difference<V: Owned + Copy + Equal>(self, other: Table<V>) -> Address?

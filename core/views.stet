@@ -76,6 +76,11 @@ fn View.tops_of_halves(self) -> (read Node<V>?, read Node<V>?) {
   if @region.lower().covers(node.block) { (node, none) } else { (none, node) }
 }
 
+// The view of just the block that holds all of this one's entries.
+pub fn View.narrowed(self) -> View<V> {
+  View { region: @top?.block else @region, top: @top, inherited: @inherited }
+}
+
 // Whether the other view gives the same answers throughout this one's region.
 pub spec fn View.agrees_with(self, other: View<V>) -> Bool {
   every address: U128 {

@@ -75,3 +75,26 @@ pub fn Window.fewest_prefixes(self, is_in_set: fn(Str) -> Bool) -> List<Prefix> 
     inside.filter(bits => not inside.any(other => other != bits and bits.starts_with(other)))
   largest.sorted().map(bits => @prefix(bits))
 }
+
+// The size of the smallest table with the model's answers, by trying every entry at every prefix.
+pub fn fewest_entries(model: Model, width: Size = model_width) -> Int {
+  fewest_under(model, "", width)[0] else panic("the model itself is such a table")
+}
+
+// What a prefix can inherit, or have as its own entry.
+const options: List<Color?> = [none, :red, :green, :blue]
+
+// For each option that `bits` might inherit, the fewest entries at or under it, if any will do.
+fn fewest_under(model: Model, bits: Str, width: Size) -> List<Int?> {
+  // The entries that are needed strictly below, for each option in force here.
+  below: List<Int?> = if bits.size == width {
+    options.map(option => if option == answer(model, bits) { some(0) } else { none })
+  } else {
+    zeros = fewest_under(model, "{bits}0", width)
+    ones = fewest_under(model, "{bits}1", width)
+    List.filled_by(options.size, i => some((try zeros[i]) + (try ones[i])))
+  }
+
+  with_own_entry = below[1..].filter_map(count => (try count) + 1)
+  below.map(count => (with_own_entry + [count].filter_map(each => each)).min())
+}

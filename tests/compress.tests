@@ -1,0 +1,88 @@
+import prefixes { Prefix, Table }
+import ./model {
+  Color, Leading, Model, Window, all_addresses, all_prefixes, answer, fewest_entries, model_of,
+  windows,
+}
+
+fn table_of(entries: [(Str, Str)]) -> Table<Text> {
+  var table = Table<Text>.new(Prefix.parse(entries[0].0).width)
+  for (prefix, value) in entries { table.insert(Prefix.parse(prefix), value) }
+  table
+}
+
+fn compress(entries: [(Str, Str)]) -> Text {
+  table_of(entries).compressed().entries().map(entry => "{entry.prefix}={entry.value}").join(" ")
+}
+
+test "the common value is stated broadly, and the other is an exception" {
+  expect compress([("00", "a"), ("01", "b"), ("10", "a"), ("11", "a")]) == "**=a 01=b"
+  expect compress([("**", "b"), ("00", "a"), ("1*", "a")]) == "**=a 01=b"
+}
+
+test "no entry reaches over a gap" {
+  expect compress([("00", "a"), ("10", "a"), ("11", "a")]) == "00=a 1*=a"
+}
+
+test "an entry that's hidden or repeats its parent is dropped" {
+  expect compress([("*", "hidden"), ("0", "a"), ("1", "a")]) == "*=a"
+  expect compress([("::/0", "a"), ("::1/128", "a"), ("::5/128", "b")]) == "::/0=a ::5/128=b"
+}
+
+test "an empty table stays empty" { expect Table<Int>.new(32).compressed().size == 0 }
+
+fn expect_best(model: Model, window: Window) {
+  compressed = window.table(model).compressed()
+  expect compressed.size == fewest_entries(model)
+  for bits in all_addresses() {
+    expect compressed.lookup(window.prefix(bits).first()) == answer(model, bits)
+  }
+
+  expect compressed.gaps() == window.table(model).gaps()
+}
+
+test "any table is compressed as well as it can be" (entries: List<(Leading, Color)>) {
+  for window in windows { expect_best(model_of(entries), window) }
+}
+
+// Generated entries seldom fill a space with small blocks, which is where the choices are hard.
+test "and so is a crowded one" (colors: [Color; 32], gaps: List<u8>) {
+  var model = Model()
+  for number, bits in all_addresses() { model[bits] = colors[number] }
+  for gap in gaps.first_items(2) { _ = model.swap_remove(all_addresses()[gap % 32]) }
+  expect_best(model, windows[0])
+}
+
+test "the result depends only on the answers" (entries: List<(Leading, Color)>) {
+  model = model_of(entries)
+  var spelled_out = Model()
+  for bits in all_addresses() {
+    if answer(model, bits) is some(color) { spelled_out[bits] = color }
+  }
+
+  for window in windows {
+    expect window.table(model).compressed().entries()
+      == window.table(spelled_out).compressed().entries()
+  }
+}
+
+// This needs no reasoning about halves, and so it checks the model's `fewest_entries` too.
+test "no table of two bits is smaller than the compressed one with its answers" {
+  var smallest = Map<List<Color?>, Int>(), models = List<Model>()
+  for digits in 0..4.pow(7) {
+    var model = Model()
+    for place, bits in all_prefixes(2) {
+      if Color.all.get(digits / 4.pow(place) % 4) is some(color) { model[bits] = color }
+    }
+
+    answers = all_addresses(2).map(bits => answer(model, bits))
+    if not smallest.has(answers) { models.push(model) }
+    smallest[answers] = min(smallest.get(answers) else model.size, model.size)
+  }
+
+  expect models.size == 256
+  for model in models {
+    fewest = smallest[all_addresses(2).map(bits => answer(model, bits))]
+    expect windows[0].table(model).compressed().size == fewest
+      and fewest_entries(model, 2) == fewest
+  }
+}
