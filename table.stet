@@ -155,6 +155,11 @@ pub fn Table.carve(edit self, hole: Prefix) fails WrongWidth {
 // leaves the same addresses uncovered.
 pub fn Table.compressed<V: Owned + Copy + Key>(self) -> Table<V> {
   claim result.has_same_answers(self)
+  claim every rival: Table<V> {
+    if rival.has_same_answers(self) { rival.size >= result.size }
+  } by {
+    if rival.has_same_answers(self) { rival.has_same_trie_answers(self) }
+  }
 
   root = compression.compress(@trie, space(@width))
   Table { width: @width, size: root.count_entries(), trie: root }
@@ -164,6 +169,20 @@ pub fn Table.compressed<V: Owned + Copy + Key>(self) -> Table<V> {
 pub spec fn Table.has_same_answers(self, other: Table<V>) -> Bool {
   other.width == @width
     and every address: Address { identical(@answer(address), other.answer(address)) }
+}
+
+proof fn Table.has_same_trie_answers(self, other: Table<V>) {
+  require @has_same_answers(other)
+  claim @trie.agrees_in(space(@width), other.trie) by {
+    prove every number: U128 {
+      if space(@width).contains(number) {
+        identical(@trie.answer(number), other.trie.answer(number))
+      }
+    } by {
+      address = Address { width: @width, number }
+      prove identical(@answer(address), other.answer(address))
+    }
+  }
 }
 
 // Returns the lowest address that the two tables answer differently, or none if there isn't one. An

@@ -5,6 +5,8 @@
 // The first pass goes up from the smallest regions, and plans which answers each would best
 // inherit. The second goes down, and gives a region an entry only if it inherits none of those.
 
+part fewest
+
 import u128 { U128 }
 import ./blocks { Block }
 import ./choices { Choices }
@@ -13,9 +15,11 @@ import ./views { View }
 
 pub fn compress<V: Owned + Copy + Key>(root: Trie<V>, region: Block) -> Trie<V> {
   proved require root.is_within(region)
-  claim result.is_within(region)
-  claim every address: U128 {
-    if region.contains(address) { identical(result.answer(address), root.answer(address)) }
+  claim result.is_within(region) and result.agrees_in(region, root)
+  claim every rival: Trie<V> {
+    if rival.is_within(region) and rival.agrees_in(region, root) { rival.count() >= result.count() }
+  } by {
+    no_rival_is_smaller(Plan.of(View.of(root, region)), View.of(rival, region))
   }
 
   Plan.of(View.of(root, region)).build(region, none)
@@ -96,7 +100,7 @@ fn Plan.of(view: View<V>) -> Plan<V> {
 
 fn Plan.build(self, region: Block, inherited: read V?) -> Trie<V> {
   proved require @is_sound(region), inherited is none or @choices is not :has_gap
-  claim result.is_within(region)
+  claim result.is_within(region) and result.count() == @entries(inherited)
   claim every address: U128 {
     if region.contains(address) {
       identical(result.answer(address) else inherited, @answer(region, address))

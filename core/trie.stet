@@ -34,12 +34,22 @@ pub spec fn Trie.answer(self, address: U128) -> V? {
   node.lower.answer(address) else node.upper.answer(address) else node.value
 }
 
+pub spec fn Trie.agrees_in(self, region: Block, other: Trie<V>) -> Bool {
+  every address: U128 {
+    if region.contains(address) { identical(@answer(address), other.answer(address)) }
+  }
+}
+
 // The number of entries.
 pub spec fn Trie.count(self) -> Int {
   claim result >= 0
 
   :node(node) = self else return 0
   Int(node.value is not none) + node.lower.count() + node.upper.count()
+}
+
+pub proof fn Trie.answers_need_entries(self, address: U128) {
+  claim if @answer(address) is not none { @count() > 0 }
 }
 
 pub fn Trie.get(self, block: Block) -> read V? {
@@ -275,7 +285,7 @@ pub fn Trie.join(
 pub fn Trie.fall_back_on(edit self, region: Block, take value: V?) -> Bool {
   proved require @is_within(region)
   claim @is_within(region) and @count() == (old self).count() + Int(result)
-  claim if old value is none { not result }
+  claim result == (old value is not none and (old self).stored(region) is none)
   claim every address: U128 {
     if region.contains(address) {
       identical(@answer(address), (old self).answer(address) else old value)

@@ -22,6 +22,8 @@ pub spec fn View.trie(self) -> Trie<V> {
 
 pub spec fn View.answer(self, address: U128) -> V? { @trie().answer(address) else @inherited }
 
+pub spec fn View.count(self) -> Int { @trie().count() }
+
 // A view of a whole trie, which inherits nothing.
 pub fn View.of(root: Trie<V>, region: Block) -> View<V> {
   proved require root.is_within(region)
@@ -59,6 +61,8 @@ pub fn View.halves(self) -> (View<V>, View<V>) {
   claim identical(result.0.inherited, @background())
     and identical(result.1.inherited, @background())
   claim result.0.agrees_with(self) and result.1.agrees_with(self)
+  claim @count()
+    >= result.0.count() + result.1.count() + Int(not identical(@background(), @inherited))
 
   region = @region
   inherited = @background()
