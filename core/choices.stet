@@ -24,7 +24,7 @@ pub fn Choices.accepts(self, answer: read V?) -> Bool {
   }
 }
 
-// The choice to state, if the region can't inherit one. A tie goes to the lower half's choice.
+// The choice to state, if the region can't inherit one.
 pub fn Choices.first(self) -> read V? {
   claim @accepts(result)
 
@@ -35,44 +35,47 @@ pub fn Choices.first(self) -> read V? {
   }
 }
 
-// The extra entries that the region needs if it inherits this answer.
-pub spec fn Choices.penalty(self, answer: V?) -> Int { Int(not @accepts(answer)) }
+// Whether any answer suits both. Two halves without one need an extra entry between them.
+pub fn Choices.overlaps(self, other: Choices<V>) -> Bool {
+  claim result == any value: V { @accepts(value) and other.accepts(value) }
 
-// Whether these are the answers that cost two halves the least between them.
-pub spec fn Choices.is_best_for(self, lower: Choices<V>, upper: Choices<V>) -> Bool {
-  if lower is :has_gap or upper is :has_gap { return self is :has_gap }
-
-  least = lower.penalty(@first()) + upper.penalty(@first())
-  self is not :has_gap and least <= 1 and every value: V {
-    penalty = lower.penalty(value) + upper.penalty(value)
-    if @accepts(value) { penalty == least } else { penalty > least }
+  match (self, other) {
+    (:has_gap, _) | (_, :has_gap) => false
+    (:one(value), _) => other.accepts(value)
+    (_, :one(value)) => @accepts(value)
+    (:several(a), :several(b)) => a.values.has_any(b.values)
   }
 }
 
-// The best choices for a region are those that suit both of its halves, or failing that, either.
-pub fn Choices.merge(lower: Choices<V>, upper: Choices<V>) -> Choices<V> {
-  claim result.is_best_for(lower, upper)
-
-  match (lower, upper) {
-    (:has_gap, _) | (_, :has_gap) => :has_gap
-    (:one(value), _) if upper.accepts(value) => :one(value)
-    (_, :one(value)) if lower.accepts(value) => :one(value)
-    (:several(a), :several(b)) if a.values.has_any(b.values) => {
-      :several(Several { values: a.values.intersection(b.values) })
-    }
-    else => {
-      var values = Set<V>()
-      lower.add_to(edit values)
-      upper.add_to(edit values)
-      :several(Several { values })
-    }
+pub fn Choices.intersection(take self, take other: Choices<V>) -> Choices<V> {
+  proved require @overlaps(other)
+  claim result is not :has_gap
+  claim every value: V {
+    result.accepts(value) == ((old self).accepts(value) and (old other).accepts(value))
   }
+
+  :several(a) = self else return self
+  :several(b) = other else return other
+  :several(Several { values: a.values.intersection(b.values) })
 }
 
-fn Choices.add_to(self, edit values: Set<V>) {
-  match self {
-    :has_gap => {}
-    :one(value) => values.add(value)
-    :several(several) => values.add_all(several.values)
+pub fn Choices.union(take self, take other: Choices<V>) -> Choices<V> {
+  proved require self is not :has_gap, other is not :has_gap
+  claim result is not :has_gap
+  claim every value: V {
+    result.accepts(value) == ((old self).accepts(value) or (old other).accepts(value))
+  }
+
+  // Adding the smaller set to the larger means that no value is added more than log n times.
+  a = @into_set()
+  b = other.into_set()
+  :several(Several { values: if a.size >= b.size { a.union(b) } else { b.union(a) } })
+}
+
+fn Choices.into_set(take self) -> Set<V> {
+  match take self {
+    :has_gap => Set()
+    :one(value) => Set.of([value])
+    :several(several) => several.values
   }
 }

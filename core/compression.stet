@@ -19,63 +19,40 @@ pub fn compress<V: Owned + Copy + Key>(root: Trie<V>, region: Block) -> Trie<V> 
   claim every rival: Trie<V> {
     if rival.is_within(region) and rival.agrees_in(region, root) { rival.count() >= result.count() }
   } by {
-    no_rival_is_smaller(Plan.of(View.of(root, region)), View.of(rival, region))
+    no_rival_is_smaller(Plan.of(View.of(root, region)).0, View.of(rival, region))
   }
 
-  Plan.of(View.of(root, region)).build(region, none)
+  Plan.of(View.of(root, region)).0.build(region, none)
 }
 
-type Plan<V: Owned + Copy + Key> { choices: Choices<V>, shape: Shape<V> }
+// A plan keeps just one of its region's choices, and how to work out the rest. Keeping them all
+// would store a value once for each level above it, which can take gigabytes.
+type Plan<V: Owned + Copy + Key> {
+  // The choice that the region states if it can't inherit one, or none if the region has a gap.
+  best: V?,
+  shape: Shape<V>,
+}
 
 type Shape<V: Owned + Copy + Key> =
-  // The whole region has one answer, which is its only choice.
+  // The whole region has the answer `best`.
   | flat
-  | halves(Plan<V>, Plan<V>)
-  // The same, apart from one block that's at least two levels down. The two or more flat halves on
-  // the way outvote that block, so those levels need no plans. This keeps the plan as small as the
-  // trie, however wide the addresses are.
+  | halves(Rule, Plan<V>, Plan<V>)
+  // The region is flat, apart from one block that's at least two levels down. The two or more flat
+  // halves on the way outvote that block, so those levels need no plans. This keeps the plan as
+  // small as the trie, however wide the addresses are.
   | island(Block, Plan<V>)
 
-spec fn Plan.answer(self, region: Block, address: U128) -> V? {
-  match @shape {
-    :flat => @choices.first()
-    :halves(lower, upper) => if region.lower().contains(address) {
-      lower.answer(region.lower(), address)
-    } else {
-      upper.answer(region.upper(), address)
-    }
-    :island(block, inner) => if block.contains(address) {
-      inner.answer(block, address)
-    } else {
-      @choices.first()
-    }
-  }
-}
+// A region's choices are `best` alone, or those of both of its halves, or those of either.
+type Rule = best_alone | both | either
 
-spec fn Plan.is_sound(self, region: Block) -> Bool {
-  match @shape {
-    :flat => @choices is not :several(_)
-    :halves(lower, upper) => not region.is_single()
-      and @choices.is_best_for(lower.choices, upper.choices)
-      and lower.is_sound(region.lower())
-      and upper.is_sound(region.upper())
-    :island(block, inner) => @choices is not :several(_)
-      and is_far_inside(block, region)
-      and inner.is_sound(block)
-      and (@choices is :has_gap or inner.choices is not :has_gap)
-  }
-}
-
-fn is_far_inside(block: Block, region: Block) -> Bool {
-  region.covers(block) and block != region and block != region.lower() and block != region.upper()
-}
-
-fn Plan.of(view: View<V>) -> Plan<V> {
-  claim result.is_sound(view.region)
-  claim view.inherited is none or result.choices is not :has_gap
+// Returns the plan for the view's region, and all of that region's choices.
+fn Plan.of(view: View<V>) -> (Plan<V>, Choices<V>) {
+  spec plan = result.0
+  claim plan.is_sound(view.region) and plan.has_choices(result.1)
+  claim view.inherited is none or plan.best is not none
   claim every address: U128 {
     if view.region.contains(address) {
-      identical(result.answer(view.region, address), view.answer(address))
+      identical(plan.answer(view.region, address), view.answer(address))
     }
   }
 
@@ -83,23 +60,55 @@ fn Plan.of(view: View<V>) -> Plan<V> {
   decreases view.region.size()
 
   if view.is_flat() {
-    return Plan { choices: Choices.only(view.background()), shape: :flat }
+    return (Plan { best: view.background(), shape: :flat }, Choices.only(view.background()))
   }
 
   if view.top is some(node) and is_far_inside(node.block, view.region) {
     // allow(deep-input): a block can be halved at most 128 times.
-    inner = Plan.of(view.narrowed())
-    return Plan { choices: Choices.only(view.inherited), shape: :island(node.block, inner) }
+    (inner, _) = Plan.of(view.narrowed())
+    return (
+      Plan { best: view.inherited, shape: :island(node.block, inner) },
+      Choices.only(view.inherited),
+    )
   }
 
   (lower_view, upper_view) = view.halves()
-  lower = Plan.of(lower_view)
-  upper = Plan.of(upper_view)
-  Plan { choices: Choices.merge(lower.choices, upper.choices), shape: :halves(lower, upper) }
+  (lower, lower_choices) = Plan.of(lower_view)
+  (upper, upper_choices) = Plan.of(upper_view)
+  (rule, choices) = merge(lower_choices, upper_choices)
+  (Plan { best: choices.first(), shape: :halves(rule, lower, upper) }, choices)
+}
+
+// The best choices for a region are those that suit both of its halves, or failing that, either.
+fn merge<V: Owned + Copy + Key>(
+  take lower: Choices<V>,
+  take upper: Choices<V>,
+) -> (Rule, Choices<V>) {
+  if lower is :has_gap or upper is :has_gap { return (:best_alone, :has_gap) }
+  if not lower.overlaps(upper) { return (:either, lower.union(upper)) }
+
+  shared = lower.intersection(upper)
+  (if shared is :one(_) { :best_alone } else { :both }, shared)
+}
+
+fn is_far_inside(block: Block, region: Block) -> Bool {
+  region.covers(block) and block != region and block != region.lower() and block != region.upper()
+}
+
+// Whether an answer is one of the region's choices.
+fn Plan.accepts(self, answer: read V?) -> Bool {
+  claim result == @is_choice(answer)
+  claim terminates
+
+  answer == @best or match @shape {
+    :halves(:both, lower, upper) => lower.accepts(answer) and upper.accepts(answer)
+    :halves(:either, lower, upper) => lower.accepts(answer) or upper.accepts(answer)
+    :halves(:best_alone, _, _) | :flat | :island(_, _) => false
+  }
 }
 
 fn Plan.build(self, region: Block, inherited: read V?) -> Trie<V> {
-  proved require @is_sound(region), inherited is none or @choices is not :has_gap
+  proved require @is_sound(region), inherited is none or @best is not none
   claim result.is_within(region) and result.count() == @entries(inherited)
   claim every address: U128 {
     if region.contains(address) {
@@ -109,11 +118,11 @@ fn Plan.build(self, region: Block, inherited: read V?) -> Trie<V> {
 
   claim terminates
 
-  own = if @choices.accepts(inherited) { none } else { @choices.first() }
+  own: read V? = if @accepts(inherited) { none } else { @best }
   background = own else inherited
   match @shape {
     :flat => Trie.join(region, own, :empty, :empty)
-    :halves(lower, upper) => {
+    :halves(_, lower, upper) => {
       Trie.join(
         region,
         own,

@@ -1,24 +1,86 @@
-// The proof that no trie with a plan's answers has fewer entries than the plan builds. A "rival" is
-// any such trie, seen from the plan's region, and whatever the entries above it leave it to
-// inherit.
+// What a plan means, and the proof that no trie with its answers has fewer entries than it builds.
+// A "rival" is any such trie, seen from the plan's region, whatever it inherits there.
 
 part of compression
+
+spec fn Plan.answer(self, region: Block, address: U128) -> V? {
+  match @shape {
+    :flat => @best
+    :halves(_, lower, upper) => if region.lower().contains(address) {
+      lower.answer(region.lower(), address)
+    } else {
+      upper.answer(region.upper(), address)
+    }
+    :island(block, inner) => if block.contains(address) {
+      inner.answer(block, address)
+    } else {
+      @best
+    }
+  }
+}
+
+spec fn Plan.is_choice(self, answer: V?) -> Bool {
+  answer == @best or match @shape {
+    :halves(:both, lower, upper) => lower.is_choice(answer) and upper.is_choice(answer)
+    :halves(:either, lower, upper) => lower.is_choice(answer) or upper.is_choice(answer)
+    :halves(:best_alone, _, _) | :flat | :island(_, _) => false
+  }
+}
+
+spec fn Plan.has_choices(self, choices: Choices<V>) -> Bool {
+  (@best is none) == (choices is :has_gap)
+    and @is_choice(none) == (@best is none)
+    and every value: V { @is_choice(value) == choices.accepts(value) }
+}
+
+// The extra entries that the region needs if it inherits this answer.
+spec fn Plan.penalty(self, inherited: V?) -> Int { Int(not @is_choice(inherited)) }
+
+// Whether the plan's choices are the answers that cost its two halves the least between them.
+spec fn Plan.is_best_for(self, lower: Plan<V>, upper: Plan<V>) -> Bool {
+  if lower.best is none or upper.best is none {
+    return @best is none and @shape is :halves(:best_alone, _, _)
+  }
+
+  least = lower.penalty(@best) + upper.penalty(@best)
+  @best is not none
+    and least <= 1
+    and not @is_choice(none)
+    and not lower.is_choice(none)
+    and not upper.is_choice(none)
+    and every value: V {
+      penalty = lower.penalty(value) + upper.penalty(value)
+      if @is_choice(value) { penalty == least } else { penalty > least }
+    }
+}
+
+spec fn Plan.is_sound(self, region: Block) -> Bool {
+  match @shape {
+    :flat => true
+    :halves(_, lower, upper) => not region.is_single()
+      and @is_best_for(lower, upper)
+      and lower.is_sound(region.lower())
+      and upper.is_sound(region.upper())
+    :island(block, inner) => is_far_inside(block, region)
+      and inner.is_sound(block)
+      and (@best is none or inner.best is not none)
+  }
+}
 
 // The entries that a plan builds below its region's own.
 spec fn Plan.cost(self) -> Int {
   claim result >= 0
 
-  best = @choices.first()
   match @shape {
     :flat => 0
-    :halves(lower, upper) =>
-      lower.cost() + lower.choices.penalty(best) + upper.cost() + upper.choices.penalty(best)
-    :island(_, inner) => inner.cost() + inner.choices.penalty(best)
+    :halves(_, lower, upper) =>
+      lower.cost() + lower.penalty(@best) + upper.cost() + upper.penalty(@best)
+    :island(_, inner) => inner.cost() + inner.penalty(@best)
   }
 }
 
 // All the entries that a plan builds, given what its region inherits.
-spec fn Plan.entries(self, inherited: V?) -> Int { @cost() + @choices.penalty(inherited) }
+spec fn Plan.entries(self, inherited: V?) -> Int { @cost() + @penalty(inherited) }
 
 proof fn no_rival_is_smaller<V: Owned + Copy + Key>(plan: Plan<V>, rival: View<V>) {
   require plan.is_sound(rival.region)
@@ -30,18 +92,18 @@ proof fn no_rival_is_smaller<V: Owned + Copy + Key>(plan: Plan<V>, rival: View<V
 
   decreases (rival.region.size(), 1)
   claim rival.count() >= plan.entries(rival.inherited)
-  claim if plan.choices is :has_gap { rival.background() is none }
+  claim if plan.best is none { rival.background() is none }
 
-  if plan.shape is :flat { flat_rival(plan.choices.first(), rival) }
+  if plan.shape is :flat { flat_rival(plan.best, rival) }
 
   // Whatever the rival hands down to its halves costs them at least what the best choice does. It
   // costs more if it isn't one of the choices, and takes an entry if it wasn't inherited.
-  if plan.shape is :halves(lower, upper) {
+  if plan.shape is :halves(_, lower, upper) {
     no_rival_is_smaller(lower, rival.halves().0)
     no_rival_is_smaller(upper, rival.halves().1)
   }
 
-  if plan.shape is :island(block, inner) { island_rival(plan.choices.first(), block, inner, rival) }
+  if plan.shape is :island(block, inner) { island_rival(plan.best, block, inner, rival) }
 }
 
 // A region with one answer needs an entry unless it inherits that answer.
