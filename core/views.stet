@@ -112,9 +112,17 @@ pub fn View.first_difference<V: Owned + Copy + Equal>(self, other: View<V>) -> U
     return if @background() == other.background() { none } else { @region.first }
   }
 
+  // Levels that both tries skip can only differ in what they inherit.
+  if @top is some(node)
+      and node.block != @region
+      and other.top?.block == node.block
+      and @inherited == other.inherited {
+    // allow(deep-input): a block can be halved at most 128 times.
+    return @narrowed().first_difference(other.narrowed())
+  }
+
   (lower, upper) = @halves()
   (other_lower, other_upper) = other.halves()
 
-  // allow(deep-input): a block can be halved at most 128 times.
   lower.first_difference(other_lower) else upper.first_difference(other_upper)
 }
