@@ -1,0 +1,43 @@
+// Harms that must never happen, stated through the calls that a user makes and not through the
+// package's own definitions. This file is only here for its proofs, and users can't import it.
+
+import ./prefixes { Address, Prefix, Table }
+
+// Compressing never sends an address somewhere else, nor starts or stops covering it.
+pub fn compressing_misroutes(table: Table<Text>, address: Address) -> Bool {
+  require address.width == table.width
+  claim succeeds and not result
+
+  table.compressed().lookup(address) != table.lookup(address)
+}
+
+// Compressing never makes a table larger, and a comparison never raises a false alarm about it.
+pub fn compressing_backfires(table: Table<Text>) -> Bool {
+  claim succeeds and not result
+
+  compressed = table.compressed()
+  compressed.size > table.size or compressed.first_difference(table) is not none
+}
+
+// A gap is safe to hand out, since no entry uses any of its addresses.
+pub fn gap_is_in_use(table: Table<Text>, within: Prefix, address: Address) -> Bool {
+  require within.width == table.width, address.width == table.width
+  claim succeeds and not result
+
+  table.gaps_in(within).any(gap => gap.contains(address)) and table.lookup(address) is not none
+}
+
+// A new entry never captures an address outside its prefix.
+pub fn inserting_hijacks(
+  take table: Table<Text>,
+  prefix: Prefix,
+  value: Text,
+  address: Address,
+) -> Bool {
+  require prefix.width == table.width, address.width == table.width, not prefix.contains(address)
+  claim succeeds and not result
+
+  before = table.longest_match(address)
+  table.insert(prefix, value)
+  table.longest_match(address) != before
+}
