@@ -1,7 +1,7 @@
 # Notes
 
 ## Open questions about the spec
-- **How wide can an address be?** The spec only says "fixed-width". Each table has a width from 0 to
+- **How wide can an address be?** The spec only says "fixed-width". Each table has a width from 1 to
   128 bits, which is enough for IPv6 and for a 32-digit number at four bits a digit.
 - **May a compressed table say "no value here"?** A router could punch a hole in a broad route with
   a reject entry. The spec has no such entry, so every entry has a value, and none may cover an
@@ -18,3 +18,13 @@
 5. Carving a block out takes away exactly that block's addresses, and leaves every other alone.
 6. The gaps are exactly the uncovered addresses, and a range's prefixes are exactly its addresses.
 7. Inserting or removing an entry leaves every other entry alone.
+
+## Other rules
+- A prefix with bits set after its length, such as 10.1.2.3/8, is refused. `Prefix.containing` clears
+  them on purpose.
+- An IPv4-mapped IPv6 address has a width of 128, so an IPv4 table refuses it.
+- A range whose last address is below its first is refused, and isn't taken as empty.
+- Subtracting a prefix that doesn't overlap returns the original, and one that covers it returns
+  nothing.
+- Two tables disagree on an address that only one of them covers.
+- Carving doesn't compress. A piece of a split entry is kept even if longer prefixes hide all of it.

@@ -1,3 +1,80 @@
 # prefixes
-A table of fixed-width bit prefixes with longest-match lookup, which can be rewritten into the fewest
-entries that give the same answers. SPEC.md describes it.
+A Stet package for tables that give values to blocks of addresses, such as routes, firewall zones or
+a numbering plan. The longest prefix that matches an address decides its answer, and a table can be
+rewritten into the fewest entries that give the same answers.
+
+Add it to your project with `stet add PATH/TO/THIS/FOLDER net/prefixes`, and then:
+
+```stet
+import net/prefixes { Address, Prefix, Table }
+
+fn main() {
+  var routes = Table<Text>.new(32)
+  routes.insert(Prefix.parse("10.0.0.0/24"), "east")
+  routes.insert(Prefix.parse("10.0.1.0/24"), "west")
+  routes.insert(Prefix.parse("10.0.2.0/23"), "east")
+  Console.print(routes.lookup(Address.parse("10.0.1.9")) else "no route")  // west
+
+  // 10.0.0.0/22 east, and then 10.0.1.0/24 west
+  for entry in routes.compressed().entries() { Console.print("{entry.prefix} {entry.value}") }
+}
+```
+demo/main.stet is a longer program, which also carves, compares and lists gaps.
+
+## Addresses and prefixes
+Each has a width, from 1 to 128 bits. `parse` reads IP notation (`10.1.2.3`, `2001:db8::/32`) and bit
+notation (`10110011`, `101*****`). They print in IP notation if the width is 32 or 128, and otherwise
+in bits. A call that mixes widths fails with `WrongWidth` and changes nothing, except that `contains`
+and `covers` just say no.
+
+| Call | What it does |
+|-|-|
+| `Address.of(width, number)`, `of_u128` | Makes an address from a number, or returns none if it doesn't fit. |
+| `Prefix.containing(address, length)` | Keeps an address's first `length` bits. `Prefix.everything(width)` keeps none. |
+| `from_ip`, `to_ip`, `from_net`, `to_net` | Convert to and from the types in std's `addr`. |
+| `first()`, `last()`, `length()`, `contains(address)`, `covers(prefix)`, `bits()` | Describe a prefix. |
+| `prefix.subtract(hole)` | Returns what's left of a prefix without another. |
+| `from_range(first, last)` | Returns the prefixes for a range, including both ends. |
+
+## Tables
+Values can be of any type that can be copied. To compare tables they need `==`, and to compress one
+they have to be able to be a Map's key, so they can't be floats.
+
+| Call | What it does |
+|-|-|
+| `insert(prefix, value)`, `get(prefix)`, `remove(prefix)` | Work on the entry for exactly that prefix. |
+| `lookup(address)` | Returns the address's answer, or none if it's uncovered. `longest_match` returns the whole entry. |
+| `entries()`, `size` | List the entries in address order, and count them. |
+| `carve(hole)` | Uncovers a block, by dropping the entries inside it and splitting those around it. |
+| `gaps()`, `gaps_in(prefix)` | List the uncovered addresses. |
+| `compressed()` | Returns a table with the same answers and the fewest entries. |
+| `first_difference(other)` | Returns the lowest address on which two tables disagree, or none. |
+
+`subtract`, `from_range` and the gaps give the fewest prefixes that will do, lowest first.
+
+With a million entries, an insert or a lookup takes 1 to 2 µs, compressing about a second, and
+comparing half a second or less. test/large.stet measures that.
+
+## What's proved
+- The longest prefix that matches an address decides its answer.
+- Compressing keeps every address's answer, and an uncovered address stays uncovered.
+- No table with those answers has fewer entries than the compressed one.
+- Comparing returns the lowest address on which two tables disagree, and none only if there isn't one.
+- Carving uncovers the hole, and changes no other address's answer.
+- The gaps, a subtraction and a range each hold exactly the right addresses, in ascending prefixes that
+  don't overlap.
+- Inserting or removing an entry leaves the others alone, and `entries` lists each one once.
+
+The proofs cover every width, and the calls that return. They're checked with Text or Int as the type
+of the values. They treat a prefix as the addresses from its first to its last, and take a longer
+prefix to be one that lies inside another.
+
+## What's only tested
+- Parsing, printing and converting, and that a width or a length means that many bits.
+- That the gaps, a subtraction and a range use the fewest prefixes.
+- The order of `entries`, and that carving keeps the entries that are clear of the hole as they were.
+- That tables with the same answers compress to the same entries.
+
+The table's tests compare it with a slow model that shares none of its code (tests/model.tests).
+Recursion goes down at most once for each bit. Stack depth and a few conversions and counts are
+checked at run time.
