@@ -65,10 +65,15 @@ pub fn Block.span(self, later: Block) -> Block {
   }
 
   span = Block.between(@first, later.first)
-  proof nested_or_apart(span, self)
-  proof nested_or_apart(span, later)
-  proof in_a_half(span, self)
-  proof in_a_half(span, later)
+
+  // Each block has an address in one half, and can't be the whole span, so it lies in that half.
+  proof {
+    nested_or_apart(span, self)
+    nested_or_apart(span, later)
+    in_a_half(span, self)
+    in_a_half(span, later)
+  }
+
   span
 }
 
@@ -115,14 +120,6 @@ spec fn is_aligned_word(first: u64, last: u64) -> Bool {
 // Two blocks never overlap in part.
 pub proof fn nested_or_apart(a: Block, b: Block) {
   claim a.covers(b) or b.covers(a) or a.is_before(b) or b.is_before(a)
-
-  words_nested_or_apart(a.first.high, a.last.high, b.first.high, b.last.high)
-  words_nested_or_apart(a.first.low, a.last.low, b.first.low, b.last.low)
-}
-
-proof fn words_nested_or_apart(a: u64, b: u64, c: u64, d: u64) {
-  require is_aligned_word(a, b), is_aligned_word(c, d)
-  claim a <= c and d <= b or c <= a and b <= d or b < c or d < a by bits
 }
 
 pub proof fn in_a_half(outer: Block, inner: Block) {

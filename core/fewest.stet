@@ -115,8 +115,6 @@ proof fn flat_rival<V: Owned + Copy + Key>(answer: V?, rival: View<V>) {
   claim rival.count() >= Int(rival.inherited != answer)
   claim if answer is none { rival.background() is none }
 
-  prove identical(rival.answer(rival.region.first), answer)
-
   rival.trie().answers_need_entries(rival.region.first)
 }
 
