@@ -39,20 +39,34 @@ fn check_width(expected: Width, found: Width) fails WrongWidth {
 }
 
 // All the addresses of a width.
-fn space(width: Width) -> Block { Block.around(u128.zero, width) }
+fn space(width: Width) -> Block {
+  claim result.first == u128.zero and result.size() == 1 << width by { cases width }
+
+  Block.around(u128.zero, width)
+}
 
 // Returns none if the number needs more than `width` bits.
 pub fn Address.of(width: Width, number: u64) -> Address? {
+  claim (result is none) == (number >= 1 << width)
+  claim if result is some(address) { address.width == width and address.number.value() == number }
+
   Address.of_u128(width, U128 { low: number })
 }
 
 // Returns none if the number needs more than `width` bits.
 pub fn Address.of_u128(width: Width, number: U128) -> Address? {
+  claim (result is none) == (number.value() >= 1 << width)
+  claim if result is some(address) { address.width == width and address.number == number }
+
   if space(width).contains(number) { Address { width, number } } else { none }
 }
 
 // The prefix of length 0, which matches every address.
-pub fn Prefix.everything(width: Width) -> Prefix { Prefix { width, block: space(width) } }
+pub fn Prefix.everything(width: Width) -> Prefix {
+  claim every address: Address { result.contains(address) == (address.width == width) }
+
+  Prefix { width, block: space(width) }
+}
 
 // Returns the prefix made of the address's first `length` bits, or none if it hasn't that many.
 pub fn Prefix.containing(address: Address, length: Int) -> Prefix? {
@@ -67,9 +81,23 @@ pub fn Prefix.containing(address: Address, length: Int) -> Prefix? {
 // The number of leading bits that the prefix fixes.
 pub fn Prefix.length(self) -> Int { @width - @block.free_bits() }
 
-pub fn Prefix.first(self) -> Address { Address { width: @width, number: @block.first } }
+pub fn Prefix.first(self) -> Address {
+  claim @contains(result)
+  claim every address: Address {
+    if @contains(address) { result.number <= address.number }
+  }
 
-pub fn Prefix.last(self) -> Address { Address { width: @width, number: @block.last } }
+  Address { width: @width, number: @block.first }
+}
+
+pub fn Prefix.last(self) -> Address {
+  claim @contains(result)
+  claim every address: Address {
+    if @contains(address) { address.number <= result.number }
+  }
+
+  Address { width: @width, number: @block.last }
+}
 
 // A prefix contains no address of another width.
 pub fn Prefix.contains(self, address: Address) -> Bool {
@@ -78,6 +106,11 @@ pub fn Prefix.contains(self, address: Address) -> Bool {
 
 // Whether every address of `other` is in this prefix.
 pub fn Prefix.covers(self, other: Prefix) -> Bool {
+  claim result == every address: Address {
+    if other.contains(address) { @contains(address) }
+  }
+
+  prove other.contains(other.first()) and other.contains(other.last())
   other.width == @width and @block.covers(other.block)
 }
 
@@ -107,6 +140,14 @@ BackwardRange is Shown {
 // first.
 pub fn from_range(first: Address, last: Address) -> List<Prefix> fails WrongWidth | BackwardRange {
   claim fails == (last.width != first.width or last.number < first.number)
+  claim if fails WrongWidth(wrong) {
+    wrong.expected == first.width and wrong.found == last.width and last.width != first.width
+  }
+
+  claim if fails BackwardRange(range) {
+    range.first == first and range.last == last and last.width == first.width
+  }
+
   claim if succeeds {
     is_ascending(result) and every address: Address {
       holds(result, address)

@@ -35,7 +35,7 @@ test "the entries around a hole are split, and those inside it are dropped" {
   table.carve(Prefix.parse("011*"))
   expect table.entries().map(entry => "{entry.prefix}={entry.value}")
     == ["00**=a", "010*=b", "1***=a"]
-  expect table.carve(Prefix.parse("011")) fails WrongWidth { .. }
+  expect table.carve(Prefix.parse("011")) fails WrongWidth { expected: 4, found: 3 }
 }
 
 test "one address is carved out of the widest space" {

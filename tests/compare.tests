@@ -33,5 +33,8 @@ test "only the answers count, down to the very last address" {
 }
 
 test "tables of different widths can't be compared" {
-  expect Table<Int>.new(32).first_difference(Table<Int>.new(128)) fails WrongWidth { .. }
+  expect Table<Int>.new(32).first_difference(Table<Int>.new(128)) fails WrongWidth {
+    expected: 32,
+    found: 128,
+  }
 }

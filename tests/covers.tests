@@ -25,8 +25,14 @@ test "ranges of IP addresses" {
 }
 
 test "a range can't run backward or change its width" {
-  expect from_range(Address.parse("10"), Address.parse("01")) fails BackwardRange { .. }
-  expect from_range(Address.parse("00"), Address.parse("111")) fails WrongWidth { .. }
+  high = Address.parse("10")
+  low = Address.parse("01")
+  expect from_range(high, low) fails BackwardRange(range)
+    and (range.first, range.last) == (high, low)
+  expect from_range(high, Address.parse(each("000", "111"))) fails WrongWidth {
+    expected: 2,
+    found: 3,
+  }
 }
 
 test "every subtraction in four bits" {
@@ -39,7 +45,7 @@ test "every subtraction in four bits" {
     }
   }
 
-  expect Prefix.parse("1*").subtract(Prefix.parse("1**")) fails WrongWidth { .. }
+  expect Prefix.parse("1*").subtract(Prefix.parse("1**")) fails WrongWidth { expected: 2, found: 3 }
 }
 
 test "the gaps are the uncovered addresses" (entries: List<(Leading, Color)>, within: Leading) {
@@ -56,5 +62,8 @@ test "the gaps are the uncovered addresses" (entries: List<(Leading, Color)>, wi
 
 test "an empty table is one gap" {
   expect shown(Table<Int>.new(32).gaps()) == "0.0.0.0/0"
-  expect Table<Int>.new(32).gaps_in(Prefix.parse("::/0")) fails WrongWidth { .. }
+  expect Table<Int>.new(32).gaps_in(Prefix.parse("::/0")) fails WrongWidth {
+    expected: 32,
+    found: 128,
+  }
 }

@@ -1,5 +1,6 @@
-import prefixes { Address, Malformed, Prefix, Width }
+import prefixes { Address, BackwardRange, Malformed, Prefix, Width, WrongWidth }
 import u128 { U128 }
+import ./model { all_prefixes, windows }
 
 test "a prefix knows its ends" {
   prefix = Prefix.parse("101*****")
@@ -13,6 +14,30 @@ test "a number or a length has to fit the width" {
   expect Address.of(8, 256) is none
   expect Address.of_u128(64, U128 { high: 1 }) is none
   expect Prefix.containing(Address.parse("1011"), each(-1, 5, Int.min_value())) is none
+}
+
+test "every width takes its highest number, and refuses the next" {
+  width = each(1..=128)
+  highest = u128.max_value.shr(128 - width)
+  expect Address.of_u128(width, highest)?.bits() == "1".repeat(width)
+  if width <= 64 {
+    expect Address.of(width, highest.low)?.bits() == "1".repeat(width)
+  }
+
+  if width < 128 {
+    expect Address.of_u128(width, U128 { low: 1 }.shl(width)) is none
+  }
+}
+
+test "a prefix covers those that start with its bits" {
+  expect not Prefix.parse("10.0.0.0/24").covers(Prefix.parse("10.0.0.0/8"))
+
+  window = each(windows)
+  for outer in all_prefixes() {
+    for inner in all_prefixes() {
+      expect window.prefix(outer).covers(window.prefix(inner)) == inner.starts_with(outer)
+    }
+  }
 }
 
 test "a prefix holds nothing of another width" {
@@ -36,10 +61,18 @@ test "any address or prefix reads back" (width: Width, number: U128, length: u8)
 
 test "malformed text is refused" {
   text = each("", "1*0", "102", " 1", "é*", "10.1.2.3/8", "10.0.0.0/33", "1".repeat(129))
-  expect Prefix.parse(text) fails Malformed { .. }
-  expect Address.parse(text) fails Malformed { .. }
+  expect Prefix.parse(text) fails Malformed(as_prefix) and as_prefix.text == text
+  expect Address.parse(text) fails Malformed(as_address) and as_address.text == text
 }
 
 test "a prefix can be a key" {
   expect Set.of([Prefix.parse("1*"), Prefix.parse("10"), Prefix.parse("1*")]).size == 2
+}
+
+test "a failure's message says what was wrong" {
+  expect "{WrongWidth { expected: 32, found: 128 }}" == "expected a width of 32 bits, but found 128"
+  expect "{Malformed { text: "102" }}" == "\"102\" isn't in IP notation or bit notation"
+
+  backward = BackwardRange { first: Address.parse("10"), last: Address.parse("01") }
+  expect "{backward}" == "the range from 10 to 01 runs backward"
 }

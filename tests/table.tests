@@ -55,9 +55,9 @@ test "an address or a prefix of another width is refused" {
   var table = Table<Text>.new(32)
   everything = Prefix.parse("::/0")
   expect table.insert(everything, "six") fails WrongWidth { expected: 32, found: 128 }
-  expect table.get(everything) fails WrongWidth { .. }
-  expect table.remove(everything) fails WrongWidth { .. }
-  expect table.lookup(Address.parse("::1")) fails WrongWidth { .. }
-  expect table.longest_match(Address.parse("::1")) fails WrongWidth { .. }
+  expect table.get(everything) fails WrongWidth { expected: 32, found: 128 }
+  expect table.remove(everything) fails WrongWidth { expected: 32, found: 128 }
+  expect table.lookup(Address.parse("::1")) fails WrongWidth { expected: 32, found: 128 }
+  expect table.longest_match(Address.parse("::1")) fails WrongWidth { expected: 32, found: 128 }
   expect table.size == 0
 }
