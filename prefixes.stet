@@ -61,8 +61,15 @@ pub fn Address.of_u128(width: Width, number: U128) -> Address? {
   if space(width).contains(number) { Address { width, number } } else { none }
 }
 
+// For claims: whether the two have the same width, and the same first `count` bits.
+pub spec fn Address.starts_like(self, other: Address, count: Int) -> Bool {
+  dropped = @width - count.clamp(0, @width)
+  other.width == @width and @number.shr(dropped) == other.number.shr(dropped)
+}
+
 // The prefix of length 0, which matches every address.
 pub fn Prefix.everything(width: Width) -> Prefix {
+  claim result.length() == 0
   claim every address: Address { result.contains(address) == (address.width == width) }
 
   Prefix { width, block: space(width) }
@@ -71,7 +78,10 @@ pub fn Prefix.everything(width: Width) -> Prefix {
 // Returns the prefix made of the address's first `length` bits, or none if it hasn't that many.
 pub fn Prefix.containing(address: Address, length: Int) -> Prefix? {
   claim (result is none) == (length < 0 or length > address.width)
-  claim if result is some(prefix) { prefix.contains(address) }
+  claim if result is some(prefix) { prefix.contains(address) and prefix.length() == length }
+  claim if result is some(prefix) {
+    every other: Address { prefix.contains(other) == other.starts_like(address, length) }
+  }
 
   if length < 0 or length > address.width { return none }
   proof blocks.stays_in_width(address.number, address.width - length, address.width)
@@ -79,7 +89,14 @@ pub fn Prefix.containing(address: Address, length: Int) -> Prefix? {
 }
 
 // The number of leading bits that the prefix fixes.
-pub fn Prefix.length(self) -> Int { @width - @block.free_bits() }
+pub fn Prefix.length(self) -> Int {
+  claim 0 <= result <= @width by { blocks.inner_has_fewer_free_bits(space(@width), @block) }
+  claim every address: Address { @contains(address) == address.starts_like(@first(), result) } by {
+    blocks.shares_fixed_bits(@block, address.number)
+  }
+
+  @width - @block.free_bits()
+}
 
 pub fn Prefix.first(self) -> Address {
   claim @contains(result)
@@ -112,6 +129,17 @@ pub fn Prefix.covers(self, other: Prefix) -> Bool {
 
   prove other.contains(other.first()) and other.contains(other.last())
   other.width == @width and @block.covers(other.block)
+}
+
+// An address has just one prefix of each length.
+pub proof fn Prefix.is_only_match(self, other: Prefix, address: Address) {
+  claim if @contains(address) and other.contains(address) and @length() == other.length() {
+    self == other
+  }
+
+  blocks.nested_or_apart(@block, other.block)
+  if @covers(other) { blocks.inner_has_fewer_free_bits(@block, other.block) }
+  if other.covers(self) { blocks.inner_has_fewer_free_bits(other.block, @block) }
 }
 
 // Returns the addresses of this prefix that aren't in `hole`, as the fewest prefixes, lowest first.

@@ -3,6 +3,24 @@
 
 import ./prefixes { Address, Prefix, Table }
 
+// A lookup never passes over a longer match, nor finds what nobody stored. It gives the answer that
+// a user would get by trying each length in turn, longest first.
+pub fn lookup_misroutes(table: Table<Text>, address: Address) -> Bool {
+  require address.width == table.width
+  claim succeeds and not result
+
+  spec found = table.longest_match(address)
+  for length in reverse 0..address.width + 1 {
+    invariant if found is some(entry) { entry.prefix.length() < length }
+
+    prefix = Prefix.containing(address, length) else return true
+    proof if found is some(entry) { prefix.is_only_match(entry.prefix, address) }
+    if table.get(prefix) is some(value) { return table.lookup(address) != value }
+  }
+
+  table.lookup(address) is not none
+}
+
 // Compressing never sends an address somewhere else, nor starts or stops covering it.
 pub fn compressing_misroutes(table: Table<Text>, address: Address) -> Bool {
   require address.width == table.width

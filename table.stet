@@ -67,8 +67,14 @@ pub fn Table.longest_match(self, address: Address) -> Entry<V>? fails WrongWidth
   claim if succeeds {
     every prefix: Prefix {
       if prefix.contains(address) and @stored(prefix) is not none {
-        result is some(entry) and prefix.covers(entry.prefix)
+        result is some(entry)
+          and prefix.covers(entry.prefix)
+          and (prefix == entry.prefix or prefix.length() < entry.prefix.length())
       }
+    }
+  } by {
+    if result is some(entry) and prefix.covers(entry.prefix) {
+      blocks.inner_has_fewer_free_bits(prefix.block, entry.prefix.block)
     }
   }
 

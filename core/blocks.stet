@@ -1,6 +1,8 @@
 // The arithmetic of prefixes. A prefix's addresses are a block, whatever the table's width, and
 // the other modules only compare blocks, halve them and span them.
 
+part free_bits
+
 import u128 { U128 }
 
 const all_ones: u64 = 0xffff_ffff_ffff_ffff
@@ -16,6 +18,7 @@ pub type Block { pub readonly first: U128, pub readonly last: U128 }
 // Returns the block of the addresses that differ from this one only in their last `free_bits` bits.
 pub fn Block.around(address: U128, free_bits: BitCount) -> Block {
   claim result.contains(address)
+  claim result.free_bits() == free_bits by { cases free_bits }
 
   free = u128.max_value.shr(128 - free_bits)
   Block { first: address.bit_and(free.bit_not()), last: address.bit_or(free) }
