@@ -14,6 +14,7 @@ pub type Node<V: Owned + Copy> {
 }
   claim @lower.is_within(@block.lower()) and @upper.is_within(@block.upper())
   claim if @block.is_single() { @lower is :empty and @upper is :empty }
+  claim @value is not none or @lower is :node(_) and @upper is :node(_)
 
 pub spec fn Trie.is_within(self, region: Block) -> Bool {
   if self is :node(node) { region.covers(node.block) } else { true }
@@ -50,6 +51,14 @@ pub spec fn Trie.count(self) -> Int {
 
 pub proof fn Trie.answers_need_entries(self, address: U128) {
   claim if @answer(address) is not none { @count() > 0 }
+}
+
+// For claims: an address that the trie has an answer for, unless it's empty.
+pub spec fn Trie.covered_address(self) -> U128 {
+  claim self is :empty or @answer(result) is not none
+
+  :node(node) = self else return u128.zero
+  if node.value is none { node.lower.covered_address() } else { node.block.first }
 }
 
 pub fn Trie.get(self, block: Block) -> read V? {
