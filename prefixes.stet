@@ -146,7 +146,7 @@ pub proof fn Prefix.is_only_match(self, other: Prefix, address: Address) {
 pub fn Prefix.subtract(self, hole: Prefix) -> List<Prefix> fails WrongWidth {
   claim fails == (hole.width != @width)
   claim if succeeds {
-    is_ascending(result) and every address: Address {
+    is_ascending(result) and is_fewest(result) and every address: Address {
       holds(result, address) == (@contains(address) and not hole.contains(address))
     }
   }
@@ -177,7 +177,7 @@ pub fn from_range(first: Address, last: Address) -> List<Prefix> fails WrongWidt
   }
 
   claim if succeeds {
-    is_ascending(result) and every address: Address {
+    is_ascending(result) and is_fewest(result) and every address: Address {
       holds(result, address)
         == (address.width == first.width and first.number <= address.number <= last.number)
     }
@@ -189,13 +189,43 @@ pub fn from_range(first: Address, last: Address) -> List<Prefix> fails WrongWidt
 }
 
 fn as_prefixes(list: [Block], width: Width) -> List<Prefix> {
-  proved require covers.is_laid_out(list, space(width))
+  proved require covers.is_laid_out(list, space(width)), covers.is_merged(list)
   claim is_ascending(result)
   claim every address: Address {
     holds(result, address) == (address.width == width and covers.holds(list, address.number))
   }
 
+  claim is_fewest(result) by { merged_is_fewest(list, width, result) }
+
   list.map(block => Prefix { width, block })
+}
+
+proof fn merged_is_fewest(list: [Block], width: Width, prefixes: [Prefix]) {
+  require covers.is_laid_out(list, space(width)), covers.is_merged(list), prefixes.size == list.size
+  require every address: Address {
+    holds(prefixes, address) == (address.width == width and covers.holds(list, address.number))
+  }
+
+  claim is_fewest(prefixes)
+
+  prove every rival: List<Prefix> {
+    if every address: Address { holds(rival, address) == holds(prefixes, address) } {
+      rival.size >= list.size
+    }
+  } by {
+    prove every prefix in rival { prefix.width == width } by { prove holds(rival, prefix.first()) }
+    rival_blocks = rival.map(prefix => prefix.block)
+    prove every number: U128 {
+      covers.holds(rival_blocks, number) == covers.holds(list, number)
+    } by {
+      if space(width).contains(number) {
+        address = Address { width, number }
+        prove holds(rival, address) == covers.holds(rival_blocks, number)
+      }
+    }
+
+    covers.merged_is_fewest(list, space(width), rival_blocks)
+  }
 }
 
 // For claims: whether any of the prefixes contains the address.
@@ -207,5 +237,16 @@ pub spec fn holds(list: [Prefix], address: Address) -> Bool {
 pub spec fn is_ascending(list: [Prefix]) -> Bool {
   every i in 0..list.size {
     every j in 0..i { list[j].block.is_before(list[i].block) }
+  }
+}
+
+// For claims: whether every list with the same addresses is at least as long, in whatever order.
+pub spec fn is_fewest(list: [Prefix]) -> Bool {
+  opaque
+
+  every rival: List<Prefix> {
+    if every address: Address { holds(rival, address) == holds(list, address) } {
+      rival.size >= list.size
+    }
   }
 }

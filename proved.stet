@@ -1,7 +1,7 @@
 // Harms that must never happen, stated through the calls that a user makes and not through the
 // package's own definitions. This file is only here for its proofs, and users can't import it.
 
-import ./prefixes { Address, Prefix, Table }
+import ./prefixes { Address, Prefix, Table, from_range, holds }
 
 // A lookup never passes over a longer match, nor finds what nobody stored. It gives the answer that
 // a user would get by trying each length in turn, longest first.
@@ -43,6 +43,17 @@ pub fn gap_is_in_use(table: Table<Text>, within: Prefix, address: Address) -> Bo
   claim succeeds and not result
 
   table.gaps_in(within).any(gap => gap.contains(address)) and table.lookup(address) is not none
+}
+
+// A range that's exactly one prefix never comes back in pieces.
+pub fn range_is_fragmented(prefix: Prefix) -> Bool {
+  claim succeeds and not result
+
+  pieces = from_range(prefix.first(), prefix.last())
+  spec whole: List<Prefix> = [prefix]
+  prove every address: Address { holds(whole, address) == holds(pieces, address) }
+  prove holds(pieces, prefix.first())
+  pieces.size != 1
 }
 
 // A new entry never captures an address outside its prefix.

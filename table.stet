@@ -213,7 +213,7 @@ fn Table.view(self) -> View<V> { View.of(@trie, space(@width)) }
 
 // Returns the addresses that no entry matches, as the fewest prefixes, lowest first.
 pub fn Table.gaps(self) -> List<Prefix> {
-  claim is_ascending(result)
+  claim is_ascending(result) and is_fewest(result)
   claim every address: Address {
     holds(result, address) == (address.width == @width and @answer(address) is none)
   }
@@ -225,7 +225,7 @@ pub fn Table.gaps(self) -> List<Prefix> {
 pub fn Table.gaps_in(self, within: Prefix) -> List<Prefix> fails WrongWidth {
   claim fails == (within.width != @width)
   claim if succeeds {
-    is_ascending(result) and every address: Address {
+    is_ascending(result) and is_fewest(result) and every address: Address {
       holds(result, address) == (within.contains(address) and @answer(address) is none)
     }
   }
