@@ -25,6 +25,19 @@ pub spec fn Table.answer(self, address: Address) -> V? {
   if address.width == @width { @trie.answer(address.number) } else { none }
 }
 
+// For claims: the longest prefix that has an entry and covers this one, which may be itself.
+pub spec fn Table.longest_covering(self, prefix: Prefix) -> Prefix? {
+  claim if result is some(found) { found.covers(prefix) and @stored(found) is not none }
+  claim every outer: Prefix {
+    if outer.covers(prefix) and @stored(outer) is not none {
+      result is some(found) and outer.covers(found)
+    }
+  }
+
+  if prefix.width != @width { return none }
+  Prefix { width: @width, block: try @trie.innermost(prefix.block) }
+}
+
 pub fn Table.new(width: Width) -> Table<V> {
   claim result.width == width and result.size == 0
   claim every prefix: Prefix { result.stored(prefix) is none }
@@ -153,8 +166,47 @@ pub fn Table.carve(edit self, hole: Prefix) fails WrongWidth {
     )
   }
 
+  claim if succeeds {
+    every prefix: Prefix {
+      identical(@stored(prefix), (old self).left_by_carving(hole, prefix))
+    }
+  } by {
+    pieces_agree(prefix, hole)
+  }
+
   check_width(@width, hole.width)
   @size += carving.carve(edit @trie, space(@width), none, hole.block)
+}
+
+// For claims: the entry that a prefix has once the hole is carved out. A piece takes the value of
+// the longest entry that covered it, even if longer prefixes hide all of it.
+pub spec fn Table.left_by_carving(self, hole: Prefix, prefix: Prefix) -> V? {
+  if prefix.covers(hole) or hole.covers(prefix) { return none }
+  if is_piece(prefix, hole) { @stored(try @longest_covering(prefix)) } else { @stored(prefix) }
+}
+
+// For claims: whether a prefix that's clear of the hole is as short as it can be.
+pub spec fn is_piece(prefix: Prefix, hole: Prefix) -> Bool {
+  every shorter: Prefix {
+    if shorter.covers(prefix) and shorter != prefix { shorter.covers(hole) }
+  }
+}
+
+proof fn pieces_agree(prefix: Prefix, hole: Prefix) {
+  claim if prefix.width == hole.width {
+    is_piece(prefix, hole) == carving.is_piece(prefix.block, hole.block)
+  }
+
+  if prefix.width == hole.width and is_piece(prefix, hole) {
+    prove every larger: Block {
+      if larger.covers(prefix.block) and larger != prefix.block { larger.covers(hole.block) }
+    } by {
+      blocks.nested_or_apart(larger, space(hole.width))
+      if space(hole.width).covers(larger) {
+        prove Prefix { width: hole.width, block: larger }.covers(hole)
+      }
+    }
+  }
 }
 
 // Returns a table with the fewest entries that gives every address the same answer as this one, and

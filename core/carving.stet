@@ -1,5 +1,7 @@
 // Takes a block of addresses out of a trie.
 
+part pieces
+
 import u128 { U128 }
 import ./blocks { Block }
 import ./trie { Trie }
@@ -24,6 +26,7 @@ pub fn carve<V: Owned + Copy>(
     }
   }
 
+  claim is_carved(root, old root, region, old inherited, hole)
   claim terminates
   decreases region.size()
 
@@ -31,19 +34,24 @@ pub fn carve<V: Owned + Copy>(
 
   var (own, lower, upper) = replace(edit root, :empty).split(region)
   var change = -Int(own is not none)
+  spec before = Parts { own, lower, upper }
   background = own else inherited
 
   proof blocks.in_a_half(region, hole)
   if region.lower().covers(hole) {
     change += Int(upper.fall_back_on(region.upper(), background))
+    proof far_half_is_carved(region, hole, region.upper(), background, before.upper, upper)
 
     // allow(deep-input): a block can be halved at most 128 times.
     change += carve(edit lower, region.lower(), background, hole)
   } else {
     change += Int(lower.fall_back_on(region.lower(), background))
+    proof far_half_is_carved(region, hole, region.lower(), background, before.lower, lower)
     change += carve(edit upper, region.upper(), background, hole)
   }
 
+  spec after = Parts { own: none, lower, upper }
   root = Trie.join(region, none, lower, upper)
+  proof halves_are_carved(old root, before, root, after, region, old inherited, hole)
   change
 }

@@ -35,6 +35,34 @@ pub spec fn Trie.answer(self, address: U128) -> V? {
   node.lower.answer(address) else node.upper.answer(address) else node.value
 }
 
+// The value of the deepest entry that covers the block, which may be the block's own.
+pub spec fn Trie.covering(self, block: Block) -> V? {
+  :node(node) = self else return none
+  if not node.block.covers(block) { return none }
+  node.lower.covering(block) else node.upper.covering(block) else node.value
+}
+
+// Where that entry is, if there is one.
+pub spec fn Trie.innermost(self, block: Block) -> Block? {
+  claim if result is some(found) {
+    found.covers(block)
+      and @stored(found) is not none
+      and identical(@stored(found), @covering(block))
+  } else {
+    @covering(block) is none
+  }
+
+  claim every outer: Block {
+    if outer.covers(block) and @stored(outer) is not none {
+      result is some(found) and outer.covers(found)
+    }
+  }
+
+  :node(node) = self else return none
+  if not node.block.covers(block) { return none }
+  node.lower.innermost(block) else node.upper.innermost(block) else node.value.map(_ => node.block)
+}
+
 pub spec fn Trie.agrees_in(self, region: Block, other: Trie<V>) -> Bool {
   every address: U128 {
     if region.contains(address) { identical(@answer(address), other.answer(address)) }
@@ -257,10 +285,31 @@ pub spec fn Trie.is_made_of(
     }
 }
 
+// The same, of the entries themselves and not just their answers.
+pub spec fn Trie.has_entries_of(
+  self,
+  region: Block,
+  value: V?,
+  lower: Trie<V>,
+  upper: Trie<V>,
+) -> Bool {
+  opaque
+
+  every block: Block {
+    if region.covers(block) {
+      identical(
+        @stored(block),
+        if block == region { value } else { lower.stored(block) else upper.stored(block) },
+      ) and identical(@covering(block), lower.covering(block) else upper.covering(block) else value)
+    }
+  }
+}
+
 // Takes the trie apart, into the region's own value and the entries in each half.
 pub fn Trie.split(take self, region: Block) -> (V?, Trie<V>, Trie<V>) {
   proved require @is_within(region)
   claim (old self).is_made_of(region, result.0, result.1, result.2)
+  claim (old self).has_entries_of(region, result.0, result.1, result.2)
 
   :node(node) = take self else return (none, :empty, :empty)
   if node.block == region { return (node.value, node.lower, node.upper) }
@@ -283,6 +332,7 @@ pub fn Trie.join(
   proved require lower.is_within(region.lower()), upper.is_within(region.upper())
   proved require not region.is_single() or lower is :empty and upper is :empty
   claim result.is_made_of(region, old value, old lower, old upper)
+  claim result.has_entries_of(region, old value, old lower, old upper)
 
   if value is none and lower is :empty { return upper }
   if value is none and upper is :empty { return lower }
@@ -298,6 +348,15 @@ pub fn Trie.fall_back_on(edit self, region: Block, take value: V?) -> Bool {
   claim every address: U128 {
     if region.contains(address) {
       identical(@answer(address), (old self).answer(address) else old value)
+    }
+  }
+
+  claim every block: Block {
+    if region.covers(block) {
+      identical(
+        @stored(block),
+        (old self).stored(block) else if block == region { old value } else { none },
+      )
     }
   }
 
