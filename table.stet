@@ -108,6 +108,10 @@ pub fn Table.entries(self) -> List<Entry<V>> {
     @trie.lists_every_entry(prefix.block)
   }
 
+  claim every i in 0..result.size {
+    every j in 0..i { result[j].prefix.block.precedes(result[i].prefix.block) }
+  }
+
   var items = List<(Block, V)>()
   @trie.list_into(edit items)
   items.map(((block, value)) => Entry { prefix: Prefix { width: @width, block }, value })

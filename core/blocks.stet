@@ -37,6 +37,11 @@ pub fn Block.covers(self, other: Block) -> Bool { @first <= other.first and othe
 
 pub fn Block.is_before(self, other: Block) -> Bool { @last < other.first }
 
+// The order in which entries are listed.
+pub spec fn Block.precedes(self, other: Block) -> Bool {
+  @first < other.first or @first == other.first and other.last < @last
+}
+
 // The half with the lower addresses. A block of one address is its own half.
 pub fn Block.lower(self) -> Block {
   claim result.first == @first

@@ -135,6 +135,9 @@ pub fn Trie.longest_match(self, address: U128) -> read Node<V>? {
 pub spec fn Trie.listed(self) -> [(Block, V)] {
   claim result.size == @count()
   claim every item in result { identical(@stored(item.0), some(item.1)) }
+  claim every i in 0..result.size {
+    every j in 0..i { result[j].0.precedes(result[i].0) }
+  }
 
   :node(node) = self else return []
   own = if node.value is some(value) { [(node.block, value)].list() } else { [] }
