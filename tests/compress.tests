@@ -1,4 +1,5 @@
 import prefixes { Prefix, Table }
+import random
 import ./model {
   Color, Leading, Model, Window, all_addresses, all_prefixes, answer, fewest_entries, model_of,
   windows,
@@ -62,6 +63,50 @@ test "the result depends only on the answers" (entries: List<(Leading, Color)>) 
   for window in windows {
     expect window.table(model).compressed().entries()
       == window.table(spelled_out).compressed().entries()
+  }
+}
+
+// Gives the same answers in other words. Each entry is stated again as its two halves, if they had
+// no entry, and then hidden under a value that no address gets.
+fn restated(table: Table<Int>, edit rng: random.Rng) -> Table<Int> {
+  var other = copy table
+  for entry in table.entries() {
+    length = entry.prefix.length() + 1
+    if length > table.width or rng.below(2) == 0 { continue }
+    for address in [entry.prefix.first(), entry.prefix.last()] {
+      half = Prefix.containing(address, length) else panic("the length fits the width")
+      if table.get(half) is none { other.insert(half, entry.value) }
+    }
+
+    other.insert(entry.prefix, -1)
+  }
+
+  other
+}
+
+// Neighbors seldom agree when there are many values, so most regions have several equally good
+// ones.
+test "ties among many values are broken by the answers alone" (seed: u64) {
+  var rng = random.new(seed)
+  for window in windows {
+    for value_count in [4, 8, 32] {
+      var table = Table<Int>.new(window.width())
+      share = 1 + rng.below(4)
+      for bits in all_prefixes() {
+        if rng.below(4) < share { table.insert(window.prefix(bits), rng.below(value_count)) }
+      }
+
+      var spelled_out = Table<Int>.new(window.width())
+      for prefix in all_addresses().map(bits => window.prefix(bits)) {
+        if table.lookup(prefix.first()) is some(value) { spelled_out.insert(prefix, value) }
+      }
+
+      compressed = table.compressed()
+      for other in [spelled_out, restated(table, edit rng), compressed] {
+        expect other.first_difference(table) is none
+        expect other.compressed().entries() == compressed.entries()
+      }
+    }
   }
 }
 
