@@ -37,6 +37,17 @@ pub fn compressing_backfires(table: Table<Text>) -> Bool {
   compressed.size > table.size or compressed.first_difference(table) is not none
 }
 
+// Two tables that compare as equal never compress to different entries, so restating a table can't
+// make the compressed one churn.
+pub fn compressing_churns(a: Table<Text>, b: Table<Text>, prefix: Prefix) -> Bool {
+  require b.width == a.width, prefix.width == a.width
+  claim succeeds and not result
+
+  if a.first_difference(b) is not none { return false }
+  prove a.has_same_answers(b) and a.has_same_answers(a)
+  a.compressed().get(prefix) != b.compressed().get(prefix)
+}
+
 // A gap is safe to hand out, since no entry uses any of its addresses.
 pub fn gap_is_in_use(table: Table<Text>, within: Prefix, address: Address) -> Bool {
   require within.width == table.width, address.width == table.width

@@ -223,8 +223,21 @@ pub fn Table.compressed<V: Owned + Copy + Key>(self) -> Table<V> {
     if rival.has_same_answers(self) { rival.has_same_trie_answers(self) }
   }
 
+  claim every twin: Table<V> {
+    if twin.has_same_answers(self) { result.is_compressed_form_of(twin) }
+  } by {
+    if twin.has_same_answers(self) { twin.has_same_trie_answers(self) }
+  }
+
   root = compression.compress(@trie, space(@width))
   Table { width: @width, size: root.count_entries(), trie: root }
+}
+
+// For claims: whether these are the entries that compressing the other table gives, ties included.
+pub spec fn Table.is_compressed_form_of<V: Owned + Copy + Key>(self, other: Table<V>) -> Bool {
+  other.width == @width and every block: Block {
+    identical(@trie.stored(block), compression.plain_entry(other.trie, space(@width), none, block))
+  }
 }
 
 // For claims: whether the two agree on every address, including on which are uncovered.

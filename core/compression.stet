@@ -5,7 +5,7 @@
 // The first pass goes up from the smallest regions, and plans which answers each would best
 // inherit. The second goes down, and gives a region an entry only if it inherits none of those.
 
-part fewest
+part fewest, ties
 
 import u128 { U128 }
 import ./blocks { Block }
@@ -20,6 +20,14 @@ pub fn compress<V: Owned + Copy + Key>(root: Trie<V>, region: Block) -> Trie<V> 
     if rival.is_within(region) and rival.agrees_in(region, root) { rival.count() >= result.count() }
   } by {
     no_rival_is_smaller(Plan.of(View.of(root, region)).0, View.of(rival, region))
+  }
+
+  claim every table: Trie<V> {
+    every block: Block {
+      if table.agrees_in(region, root) {
+        identical(result.stored(block), plain_entry(table, region, none, block))
+      }
+    }
   }
 
   Plan.of(View.of(root, region)).0.build(region, none)
@@ -53,6 +61,24 @@ fn Plan.of(view: View<V>) -> (Plan<V>, Choices<V>) {
   claim every address: U128 {
     if view.region.contains(address) {
       identical(plan.answer(view.region, address), view.answer(address))
+    }
+  }
+
+  claim every table: Trie<V> {
+    if sees(view, table) {
+      plan.is_plain(table, view.region)
+        and identical(some(result.1), plain_choices(table, view.region))
+    }
+  } by {
+    if sees(view, table) {
+      if view.is_flat() {
+        flat_choices(table, view.region, view.background())
+      } else if plan.shape is :island(block, _) {
+        prove sees(view.narrowed(), table)
+        island_choices(table, view.region, block, view.inherited)
+      } else {
+        prove sees(view.halves().0, table) and sees(view.halves().1, table)
+      }
     }
   }
 
@@ -113,6 +139,21 @@ fn Plan.build(self, region: Block, inherited: read V?) -> Trie<V> {
   claim every address: U128 {
     if region.contains(address) {
       identical(result.answer(address) else inherited, @answer(region, address))
+    }
+  }
+
+  claim every table: Trie<V> {
+    every block: Block {
+      if @is_plain(table, region) {
+        identical(result.stored(block), plain_entry(table, region, inherited, block))
+      }
+    }
+  } by {
+    if @is_plain(table, region) {
+      if @shape is :flat { flat_entries(table, region, @best, inherited, block) }
+      if @shape is :island(island, _) {
+        island_entries(table, region, island, @best, inherited, block)
+      }
     }
   }
 
