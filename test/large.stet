@@ -1,5 +1,6 @@
-// Times the package on large tables, and checks its answers at that size. It takes the number of
-// entries, which is a million by default, about the size of the Internet's IPv4 routing table.
+// Checks the package's answers and its speed on large tables. It takes the number of entries. By
+// default that's 100,000, so that a slow step fails early, and then a million, which is about the
+// size of the Internet's IPv4 routing table.
 
 import prefixes { Address, Entry, Prefix, Table }
 import random
@@ -27,18 +28,48 @@ fn Workload.entry(self, index: Int, edit rng: random.Rng) -> Entry<Text> {
   Entry { prefix, value: "hop {if self is :all_different { index } else { rng.below(300) }}" }
 }
 
-fn lap(edit start: MonotonicTime, step: Str) {
-  now = Clock.monotonic()
-  Console.print("  {step}: {(now - start).ms()} ms")
-  start = now
+// Times are counted in yardsticks, so that the limits suit a machine of any speed. Each limit is
+// three or four times what the step takes on its slowest workload.
+table Step | limit: F64 {
+  insert   | 35.0
+  compress | 40.0
+  compare  | 10.0
+  look_up  | 90.0
+  gaps     | 25.0
+  carve    | 3.0
 }
 
-fn run(workload: Workload, count: Size) {
+// The time that it takes to sort that many random keys and fill a Map with them. It runs none of
+// the package's code.
+fn yardstick(count: Size) -> Duration {
+  var rng = random.new(1), map = Map<U128, Text>()
+  keys = List.filled_by(count, _ => U128 { high: rng.next(), low: rng.next() })
+  start = Clock.monotonic()
+  for index, key in keys.sorted() { map[key] = "hop {index}" }
+  if map.size != count { panic("the keys all differ") }
+  Clock.monotonic() - start
+}
+
+type Stopwatch { yardstick: Duration, start: MonotonicTime, too_slow: List<Step> = [] }
+
+fn Stopwatch.lap(edit self, step: Step, detail: Str) {
+  time = Clock.monotonic() - @start
+  yardsticks = time.float_seconds() / @yardstick.float_seconds()
+  Console.print(
+    "  {step.name} {detail}: {time.ms()} ms, {yardsticks.to_fixed(2)} of {step.limit} yardsticks"
+  )
+  if yardsticks > step.limit { @too_slow.push(step) }
+  @start = Clock.monotonic()
+}
+
+// Returns the steps that were over their limits.
+fn run(workload: Workload, count: Size) -> List<Step> {
   var rng = random.new(1), entries = List<Entry<Text>>()
   for index in 0..count { entries.push(workload.entry(index, edit rng)) }
 
   Console.print(workload.name)
-  var table = Table<Text>.new(workload.width), start = Clock.monotonic()
+  var watch = Stopwatch { yardstick: yardstick(count), start: Clock.monotonic() }
+  var table = Table<Text>.new(workload.width)
   if workload.width == 128 { table.insert(Prefix.everything(128), "hop 0") }
   if workload is :all_different {
     for zeros in 0..128 {
@@ -47,38 +78,60 @@ fn run(workload: Workload, count: Size) {
   }
 
   for entry in entries { table.insert(entry.prefix, entry.value) }
-  lap(edit start, "insert {count}")
+  watch.lap(:insert, "{count}")
 
   var compressed = table.compressed()
-  lap(edit start, "compress {table.size} to {compressed.size}")
+  watch.lap(:compress, "{table.size} to {compressed.size}")
 
   if table.first_difference(compressed) is some(address) { panic("they differ at {address}") }
-  lap(edit start, "compare")
+  watch.lap(:compare, "{table.size} with {compressed.size}")
 
   for entry in entries {
     address = entry.prefix.last()
     if table.lookup(address) != compressed.lookup(address) { panic("they differ at {address}") }
   }
 
-  lap(edit start, "look up {2 * count}")
+  watch.lap(:look_up, "{2 * count}")
 
   gaps = table.gaps()
-  lap(edit start, "list {gaps.size} gaps")
+  watch.lap(:gaps, "{gaps.size}")
 
   holes = entries.first_items(1000).map(entry => entry.prefix)
   for hole in holes { compressed.carve(hole) }
-  lap(edit start, "carve {holes.size}")
+  watch.lap(:carve, "{holes.size}")
 
   lowest = holes.map(hole => hole.first()).min_by(address => address.number)
   if table.first_difference(compressed) != lowest { panic("the lowest hole wasn't found") }
+  watch.too_slow
+}
+
+// A busy machine can hold up any step once, so only one that's slow in every run counts.
+const max_runs = 4
+
+// A smaller table is done too soon to judge its times.
+const min_timed_count = 100_000
+
+fn check(workload: Workload, count: Size) {
+  var too_slow = run(workload, count)
+  if count < min_timed_count { return }
+
+  for _ in 1..max_runs {
+    if too_slow.is_empty() { return }
+    again = run(workload, count)
+    too_slow.retain(step => again.has(step))
+  }
+
+  if not too_slow.is_empty() { panic("too slow on {count} {workload.name}: {too_slow}") }
 }
 
 fn main() {
-  count = match Env.args() {
-    [] => 1_000_000
-    [text] => Size.of(text.to_int() else -1) else panic("the argument is a number of entries")
+  counts: List<Size> = match Env.args() {
+    [] => [100_000, 1_000_000]
+    [text] => [Size.of(text.to_int() else -1) else panic("the argument is a number of entries")]
     else => panic("there's at most one argument")
   }
 
-  for workload in Workload.all { run(workload, count) }
+  for count in counts {
+    for workload in Workload.all { check(workload, count) }
+  }
 }
