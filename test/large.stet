@@ -121,7 +121,9 @@ fn check(workload: Workload, count: Size) {
     too_slow.retain(step => again.has(step))
   }
 
-  if not too_slow.is_empty() { panic("too slow on {count} {workload.name}: {too_slow}") }
+  if too_slow.is_empty() { return }
+  Console.print("Too slow on {count} {workload.name}: {too_slow}")
+  panic("a step was over its limit in every run")
 }
 
 fn main() {
