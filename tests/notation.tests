@@ -76,3 +76,18 @@ test "a failure's message says what was wrong" {
   backward = BackwardRange { first: Address.parse("10"), last: Address.parse("01") }
   expect "{backward}" == "the range from 10 to 01 runs backward"
 }
+
+// Reading back can't show a slip that parsing and printing share, so these say which number it is.
+test "an IP address is a number with its first byte highest" {
+  expect Address.parse("1.2.3.4") == Address.of(32, 0x0102_0304)
+  expect Address.parse("1:2:3:4:5:6:7:8")
+    == Address.of_u128(128, U128 { high: 0x0001_0002_0003_0004, low: 0x0005_0006_0007_0008 })
+}
+
+test "only widths of 32 and 128 convert to IP addresses and networks" {
+  prefix = Prefix.everything(each(1..=128))
+  is_ip = prefix.width is 32 | 128
+  expect prefix.last().to_ip().map(ip => Address.from_ip(ip))
+    == if is_ip { some(prefix.last()) } else { none }
+  expect prefix.to_net().map(net => Prefix.from_net(net)) == if is_ip { some(prefix) } else { none }
+}

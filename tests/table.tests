@@ -61,3 +61,12 @@ test "an address or a prefix of another width is refused" {
   expect table.longest_match(Address.parse("::1")) fails WrongWidth { expected: 32, found: 128 }
   expect table.size == 0
 }
+
+test "an IPv4 table refuses an IPv4-mapped address" {
+  var table = Table<Text>.new(32)
+  table.insert(Prefix.parse("10.0.0.0/8"), "four")
+  expect table.lookup(Address.parse("::ffff:10.0.0.1")) fails WrongWidth {
+    expected: 32,
+    found: 128,
+  }
+}
