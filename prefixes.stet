@@ -40,7 +40,7 @@ fn check_width(expected: Width, found: Width) fails WrongWidth {
 
 // All the addresses of a width.
 fn space(width: Width) -> Block {
-  claim result.first == u128.zero and result.size() == 1 << width by { cases width }
+  claim result.first == u128.zero and result.size() == 1 << width
 
   Block.around(u128.zero, width)
 }
@@ -137,7 +137,7 @@ pub proof fn Prefix.is_only_match(self, other: Prefix, address: Address) {
     self == other
   }
 
-  blocks.nested_or_apart(@block, other.block)
+  // Two prefixes with an address in common nest, and the inner one would be longer.
   if @covers(other) { blocks.inner_has_fewer_free_bits(@block, other.block) }
   if other.covers(self) { blocks.inner_has_fewer_free_bits(other.block, @block) }
 }

@@ -44,7 +44,6 @@ pub fn compressing_churns(a: Table<Text>, b: Table<Text>, prefix: Prefix) -> Boo
   claim succeeds and not result
 
   if a.first_difference(b) is not none { return false }
-  prove a.has_same_answers(b) and a.has_same_answers(a)
   a.compressed().get(prefix) != b.compressed().get(prefix)
 }
 
@@ -63,7 +62,6 @@ pub fn range_is_fragmented(prefix: Prefix) -> Bool {
   pieces = from_range(prefix.first(), prefix.last())
   spec whole: List<Prefix> = [prefix]
   prove every address: Address { holds(whole, address) == holds(pieces, address) }
-  prove holds(pieces, prefix.first())
   pieces.size != 1
 }
 

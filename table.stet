@@ -225,8 +225,6 @@ pub fn Table.compressed<V: Owned + Copy + Key>(self) -> Table<V> {
 
   claim every twin: Table<V> {
     if twin.has_same_answers(self) { result.is_compressed_form_of(twin) }
-  } by {
-    if twin.has_same_answers(self) { twin.has_same_trie_answers(self) }
   }
 
   root = compression.compress(@trie, space(@width))

@@ -74,7 +74,6 @@ fn Plan.of(view: View<V>) -> (Plan<V>, Choices<V>) {
       if view.is_flat() {
         flat_choices(table, view.region, view.background())
       } else if plan.shape is :island(block, _) {
-        prove sees(view.narrowed(), table)
         island_choices(table, view.region, block, view.inherited)
       } else {
         prove sees(view.halves().0, table) and sees(view.halves().1, table)

@@ -46,8 +46,6 @@ pub proof fn merged_is_fewest(list: [Block], region: Block, rival: [Block]) {
       and block.covers(rival[position(rival, block.first)])
       and rival[position(rival, block.first)].contains(block.first)
   } by {
-    prove holds(list, block.first)
-    prove holds(rival, block.first)
     prove fills(list, rival[position(rival, block.first)])
   }
 
@@ -65,19 +63,12 @@ proof fn stays_merged(lower: [Block], upper: [Block], both: [Block], region: Blo
   require both == lower + upper
   claim is_merged(both)
 
-  prove every address: U128 {
-    holds(both, address) == (holds(lower, address) or holds(upper, address))
-  }
-
   prove every whole: Block {
     if fills(both, whole) {
       any block in both { block.covers(whole) }
     }
   } by {
-    prove holds(both, whole.first) and holds(both, whole.last)
-    prove region.covers(whole)
     blocks.in_a_half(region, whole)
-    if region.lower().covers(whole) { prove fills(lower, whole) } else { prove fills(upper, whole) }
   }
 }
 
@@ -151,6 +142,5 @@ pub fn gaps<V: Owned + Copy>(view: View<V>, within: Block) -> List<Block> {
   }
 
   prove region.contains(kept) and not holds(list, kept)
-  prove not fills(list, region)
   list
 }

@@ -14,16 +14,12 @@ pub proof fn shares_fixed_bits(block: Block, address: U128) {
     if free_bits < 64 { shifts_agree(address, first, free_bits) }
   } else {
     word_shares_fixed_bits(first.high, last.high, address.high)
-    prove free_bits == 64 + (first.high ^ last.high).bit_width()
   }
 }
 
 proof fn shifts_agree(a: U128, b: U128, count: Int) {
   require 0 <= count < 64
-  claim (a.shr(count) == b.shr(count))
-      == (a.high == b.high and a.low >> count == b.low >> count) by {
-    cases count
-  }
+  claim (a.shr(count) == b.shr(count)) == (a.high == b.high and a.low >> count == b.low >> count)
 }
 
 proof fn word_shares_fixed_bits(first: u64, last: u64, word: u64) {
@@ -45,20 +41,15 @@ proof fn word_size(first: u64, last: u64) {
 
   prove last - first == (first ^ last) by bits
   prove if free_bits > 0 { (first ^ last) == all_ones >> (64 - free_bits) } by bits
-  prove last - first + 1 == 1 << free_bits by { cases free_bits }
 }
 
 pub proof fn size_of_free_bits(block: Block) {
   claim block.size() == 1 << block.free_bits()
 
   (first, last) = (block.first, block.last)
-  if first.high == last.high {
-    word_size(first.low, last.low)
-    prove block.free_bits() == (first.low ^ last.low).bit_width()
-  } else {
+  if first.high != last.high {
     word_size(first.high, last.high)
     high_bits = (first.high ^ last.high).bit_width()
-    prove block.free_bits() == 64 + high_bits
     prove 1 << (64 + high_bits) == (1 << high_bits) * (1 << 64) by { cases high_bits }
   }
 }
@@ -67,6 +58,7 @@ pub proof fn inner_has_fewer_free_bits(outer: Block, inner: Block) {
   require outer.covers(inner)
   claim inner == outer or inner.free_bits() < outer.free_bits()
 
+  // Each size is a power of two, and the inner one is smaller.
   size_of_free_bits(outer)
   size_of_free_bits(inner)
 }

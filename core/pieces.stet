@@ -124,7 +124,6 @@ proof fn other_half_is_piece(region: Block, hole: Block, block: Block) {
   spec other = if region.lower().covers(hole) { region.upper() } else { region.lower() }
   claim if other.covers(block) { is_piece(block, hole) == (block == other) }
 
-  blocks.in_a_half(region, hole)
   prove every larger: Block {
     if larger.covers(other) and larger != other { larger.covers(region) }
   } by {
