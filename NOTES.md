@@ -10,7 +10,8 @@
 - **What is a block carved out of?** It could be another block or a table, so both are offered.
 
 ## Rules that must always hold
-1. The longest prefix that matches an address decides its answer.
+1. The longest prefix that matches an address decides its answer. That's the one with the most
+   leading bits.
 2. Compressing never changes an address's answer, and an uncovered address stays uncovered.
 3. No table that gives the same answers has fewer entries than the compressed one.
 4. Comparing two tables gives the lowest address on which they disagree, and nothing only if they
@@ -18,6 +19,8 @@
 5. Carving a block out takes away exactly that block's addresses, and leaves every other alone.
 6. The gaps are exactly the uncovered addresses, and a range's prefixes are exactly its addresses.
 7. Inserting or removing an entry leaves every other entry alone.
+8. The gaps, a subtraction and a range use the fewest prefixes that will do.
+9. Tables with the same answers compress to the same entries.
 
 ## Other rules
 - A prefix with bits set after its length, such as 10.1.2.3/8, is refused. `Prefix.containing` clears

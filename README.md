@@ -56,25 +56,40 @@ With a million entries, an insert or a lookup takes 1 to 2 µs, compressing abou
 comparing half a second or less. test/large.stet measures that.
 
 ## What's proved
-- The longest prefix that matches an address decides its answer.
+- A prefix of length n holds exactly the addresses of its width that share its first n bits.
+  `containing` gives the length that was asked for, `first` and `last` are the lowest and highest
+  addresses, and `covers` says yes just when every address of the other prefix is in this one.
+- `Address.of` and `of_u128` accept every number that fits the width, and no other.
+- Of the prefixes that match an address, the one with the most leading bits decides its answer.
 - Compressing keeps every address's answer, and an uncovered address stays uncovered.
 - No table with those answers has fewer entries than the compressed one.
+- Tables with the same answers compress to the same entries.
 - Comparing returns the lowest address on which two tables disagree, and none only if there isn't one.
-- Carving uncovers the hole, and changes no other address's answer.
+- Carving uncovers the hole, and changes no other address's answer. It drops the entries inside the
+  hole or around it, and keeps the rest as they were. It adds only the pieces: the shortest prefixes
+  that are clear of the hole, each with the value of the longest entry that covered it, if any did.
 - The gaps, a subtraction and a range each hold exactly the right addresses, in ascending prefixes that
-  don't overlap.
-- Inserting or removing an entry leaves the others alone, and `entries` lists each one once.
+  don't overlap. No list of prefixes with those addresses is shorter.
+- Inserting or removing an entry leaves the others alone. `entries` lists each one once, in order of
+  first address, with a prefix before those inside it.
+- A table's calls, `subtract` and `from_range` fail only if the widths differ or the range runs
+  backward, and then they always do. A `BackwardRange` holds the two ends as they were given.
 
-The proofs cover every width, and the calls that return. They're checked with Text or Int as the type
-of the values. They treat a prefix as the addresses from its first to its last, and take a longer
-prefix to be one that lies inside another.
+The proofs cover every width, and the calls that return, so they don't rule out a panic. They're
+checked with Text or Int as the type of the values, and rely on what std says of `U128`, `List` and
+`Set`. The one about the same entries also supposes that merging two sets of values returns, which
+`stet prove` lists under Assumed, as `try_merge`. proved.stet states some of the rules again, through
+the calls that a user makes.
 
 ## What's only tested
-- Parsing, printing and converting, and that a width or a length means that many bits.
-- That the gaps, a subtraction and a range use the fewest prefixes.
-- The order of `entries`, and that carving keeps the entries that are clear of the hole as they were.
-- That tables with the same answers compress to the same entries.
+- Parsing, printing, and converting to and from std's `addr`.
+- The failures' messages, and which width a `WrongWidth` calls the expected one.
+- Speed. test/large.stet fails if a step on 100,000 or a million entries gets about four times slower
+  than it is on its slowest workload, compared with a job of std's that's timed in the same run.
 
-The table's tests compare it with a slow model that shares none of its code (tests/model.tests).
-Recursion goes down at most once for each bit. Stack depth and a few conversions and counts are
-checked at run time.
+The table's tests also compare it with a slow model that shares none of its code (tests/model.tests).
+Nothing checks how much memory it takes.
+
+## What's checked at run time
+Recursion goes down at most once for each bit, but the stack's depth isn't proved. Nor are a few
+conversions and counts, or two `panic`s in notation.stet, which say that a parsed length fits its width.
