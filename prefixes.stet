@@ -40,7 +40,8 @@ fn check_width(expected: Width, found: Width) fails WrongWidth {
 
 // All the addresses of a width.
 fn space(width: Width) -> Block {
-  claim result.first == u128.zero and result.size() == 1 << width
+  // Taking one width at a time makes the proof several times quicker.
+  claim result.first == u128.zero and result.size() == 1 << width by { cases width }
 
   Block.around(u128.zero, width)
 }
