@@ -1,5 +1,6 @@
 #!/bin/sh
-# Adds the package to a new project, as README.md says to, and releases a program that uses it.
+# Adds the package to a new project, as README.md says to, and releases a program that uses it with
+# values of several types.
 
 set -eu
 package=$PWD
@@ -11,16 +12,53 @@ cd "$folder/user"
 stet add "$package" net/prefixes > /dev/null
 
 cat > src/main.stet <<'END'
-import net/prefixes { Prefix, Table }
+import net/prefixes { Address, Prefix, Table, from_range }
+
+type Zone = inside | outside
+data Route { interface: Text, gateway: Address? }
+
+// Makes every call of a table's, and prints what a few of them say.
+fn use_table<V: Owned + Copy + Key>(usual: V, rare: V) {
+  var table = Table<V>.new(3)
+  for prefix in from_range(Address.parse("000"), Address.parse("110")) {
+    table.insert(prefix, usual)
+  }
+
+  table.insert(Prefix.parse("111"), rare)
+  table.remove(Prefix.parse("000"))
+  var small = table.compressed()
+  small.carve(Prefix.parse("00*"))
+
+  last = Prefix.everything(3).last()
+  is_kept = small.lookup(last) == some(rare)
+    and small.longest_match(last)?.value == some(rare)
+    and small.get(Prefix.parse("111")) == some(rare)
+    and small.first_difference(table) == Address.parse("000")
+    and small.gaps_in(Prefix.parse("0**")) == Prefix.parse("0**").subtract(Prefix.parse("01*"))
+  Console.print("{small.entries().map(entry => entry.prefix)} {small.gaps()} {is_kept}")
+}
 
 fn main() {
-  // A route whose value is none rejects its addresses.
-  var routes = Table<Text?>.new(32)
-  routes.insert(Prefix.parse("10.0.0.0/9"), none)
-  routes.insert(Prefix.parse("10.128.0.0/9"), none)
-  Console.print("{routes.compressed().size}")
+  use_table<Text>("east", "west")
+  use_table(Zone.inside, Zone.outside)
+  use_table(Address.parse("10.0.0.1"), Address.parse("::1"))
+  use_table(Route { interface: "a", gateway: none }, Route { interface: "b", gateway: none })
+  use_table<List<Int>>([], [1])
+
+  // A value of none is still an entry, and its addresses aren't gaps.
+  use_table<Text?>(none, "west")
+  use_table<(Int, Text?)>((1, "east"), (1, none))
 }
 END
 
-stet release
-test "$(out/main)" = 1
+stet release > release.log 2>&1 || { cat release.log; exit 1; }
+
+# The program has no claims of its own. If its release proved any, it had to prove the package's
+# again for each type of value, and that can fail for a type that isn't tried here.
+if grep '^Proved' release.log; then
+  echo "An importer had to prove claims of the package's. Is there a proved require on a pub fn?"
+  exit 1
+fi
+
+out/main > printed
+for _ in 1 2 3 4 5 6 7; do echo "[01*, 1**, 111] [00*] true"; done | diff - printed
