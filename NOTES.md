@@ -21,6 +21,8 @@
 7. Inserting or removing an entry leaves every other entry alone.
 8. The gaps, a subtraction and a range use the fewest prefixes that will do.
 9. Tables with the same answers compress to the same entries.
+10. A program that imports the package has none of its claims to prove, whatever its values are. So a
+    function with a `proved require` is private or `internal`, and never `pub`.
 
 ## Other rules
 - A prefix with bits set after its length, such as 10.1.2.3/8, is refused. `Prefix.containing` clears

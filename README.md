@@ -84,6 +84,8 @@ the calls that a user makes.
 ## What's only tested
 - Parsing, printing, and converting to and from std's `addr`.
 - The failures' messages, and which width a `WrongWidth` calls the expected one.
+- That a program which imports the package can be released, with nothing of the package's to prove
+  (test/importer.sh).
 - Speed. test/large.stet fails if a step on 100,000 or a million entries gets about four times slower
   than it is on its slowest workload, compared with a job of std's that's timed in the same run.
 
@@ -93,3 +95,5 @@ Nothing checks how much memory it takes.
 ## What's checked at run time
 Recursion goes down at most once for each bit, but the stack's depth isn't proved. Nor are a few
 conversions and counts, or two `panic`s in notation.stet, which say that a parsed length fits its width.
+Four functions in core/ check that their arguments lie in the same region. If that were a
+`proved require`, every importer would have to prove it again for its own values.

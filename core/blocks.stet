@@ -62,7 +62,7 @@ pub fn Block.upper(self) -> Block {
 }
 
 // Returns the smallest block that covers both, which has one of them in each half.
-pub fn Block.span(self, later: Block) -> Block {
+internal fn Block.span(self, later: Block) -> Block {
   proved require @is_before(later)
   claim result.lower().covers(self) and result.upper().covers(later)
   claim every region: Block {

@@ -15,7 +15,7 @@ pub fn carve<V: Owned + Copy>(
   take inherited: V?,
   hole: Block,
 ) -> Int {
-  proved require root.is_within(region), region.covers(hole)
+  require root.is_within(region), region.covers(hole)
   claim root.is_within(region) and root.count() == (old root).count() + result
   claim every address: U128 {
     if region.contains(address) {

@@ -47,7 +47,7 @@ pub fn Choices.overlaps(self, other: Choices<V>) -> Bool {
   }
 }
 
-pub fn Choices.intersection(take self, take other: Choices<V>) -> Choices<V> {
+internal fn Choices.intersection(take self, take other: Choices<V>) -> Choices<V> {
   proved require @overlaps(other)
   claim result is not :has_gap
   claim every value: V {
@@ -59,7 +59,7 @@ pub fn Choices.intersection(take self, take other: Choices<V>) -> Choices<V> {
   :several(Several { values: a.values.intersection(b.values) })
 }
 
-pub fn Choices.union(take self, take other: Choices<V>) -> Choices<V> {
+internal fn Choices.union(take self, take other: Choices<V>) -> Choices<V> {
   proved require self is not :has_gap, other is not :has_gap
   claim result is not :has_gap
   claim every value: V {

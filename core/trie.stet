@@ -16,7 +16,7 @@ pub type Node<V: Owned + Copy> {
   claim if @block.is_single() { @lower is :empty and @upper is :empty }
   claim @value is not none or @lower is :node(_) and @upper is :node(_)
 
-pub spec fn Trie.is_within(self, region: Block) -> Bool {
+pub fn Trie.is_within(self, region: Block) -> Bool {
   if self is :node(node) { region.covers(node.block) } else { true }
 }
 
@@ -309,7 +309,7 @@ pub spec fn Trie.has_entries_of(
 }
 
 // Takes the trie apart, into the region's own value and the entries in each half.
-pub fn Trie.split(take self, region: Block) -> (V?, Trie<V>, Trie<V>) {
+internal fn Trie.split(take self, region: Block) -> (V?, Trie<V>, Trie<V>) {
   proved require @is_within(region)
   claim (old self).is_made_of(region, result.0, result.1, result.2)
   claim (old self).has_entries_of(region, result.0, result.1, result.2)
@@ -326,7 +326,7 @@ pub fn Trie.split(take self, region: Block) -> (V?, Trie<V>, Trie<V>) {
 }
 
 // The opposite of `split`.
-pub fn Trie.join(
+internal fn Trie.join(
   region: Block,
   take value: V?,
   take lower: Trie<V>,
@@ -344,7 +344,7 @@ pub fn Trie.join(
 
 // Makes `value` the answer for the region's uncovered addresses. Returns whether that added an
 // entry.
-pub fn Trie.fall_back_on(edit self, region: Block, take value: V?) -> Bool {
+internal fn Trie.fall_back_on(edit self, region: Block, take value: V?) -> Bool {
   proved require @is_within(region)
   claim @is_within(region) and @count() == (old self).count() + Int(result)
   claim result == (old value is not none and (old self).stored(region) is none)

@@ -26,7 +26,7 @@ pub spec fn View.count(self) -> Int { @trie().count() }
 
 // A view of a whole trie, which inherits nothing.
 pub fn View.of(root: Trie<V>, region: Block) -> View<V> {
-  proved require root.is_within(region)
+  require root.is_within(region)
   claim result.region == region and result.inherited is none and identical(result.trie(), root)
 
   View { region, top: top_of(root), inherited: none }
@@ -55,7 +55,7 @@ pub fn View.is_flat(self) -> Bool {
   node.block == @region and node.lower is :empty and node.upper is :empty
 }
 
-pub fn View.halves(self) -> (View<V>, View<V>) {
+internal fn View.halves(self) -> (View<V>, View<V>) {
   proved require not @region.is_single()
   claim result.0.region == @region.lower() and result.1.region == @region.upper()
   claim identical(result.0.inherited, @background())
@@ -94,7 +94,7 @@ pub spec fn View.agrees_with(self, other: View<V>) -> Bool {
 
 // Returns the lowest address in the region that the two answer differently.
 pub fn View.first_difference<V: Owned + Copy + Equal>(self, other: View<V>) -> U128? {
-  proved require other.region == @region
+  require other.region == @region
   claim if result is some(found) {
     @region.contains(found) and @answer(found) != other.answer(found)
   }
