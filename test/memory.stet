@@ -1,27 +1,76 @@
-// Checks that compressing doesn't copy a broad entry's value for each of the entries under it.
+// Checks that a call takes memory for the table and for its result, and not for a copy of a broad
+// entry's value at each of the entries under it.
 
 import prefixes { Address, Prefix, Table }
-import random
+import u128 { U128 }
 import unix { Process }
 
 const megabyte = 1_000_000
+const entry_count = 10_000
+const large_value_size = 20_000
+
+// A table and the results of its calls take under 20 MB, and a copy for each entry would take 200.
+const allowance = 60 * megabyte
 
 fn peak_memory() -> Int {
   :ok(_, _, bytes) = Process.resource_usage() else panic("a process can measure itself")
   bytes
 }
 
-fn main() {
-  var table = Table<Text>.new(32), rng = random.new(1)
-  table.insert(Prefix.everything(32), "x".repeat(10_000))
-  for index in 0..10_000 {
-    address = Address.of(32, rng.next() >> 32) else panic("the number fits the width")
-    table.insert(Prefix.containing(address, 24) else panic("the length fits"), "hop {index}")
+fn prefix_at(width: Int, number: Int, length: Int) -> Prefix {
+  address =
+    Address.of_u128(width, U128 { low: u64(number) }) else panic("the number fits the width")
+  Prefix.containing(address, length) else panic("the length fits the width")
+}
+
+// Makes each call on a table that has one large value, over hosts that are `spacing` apart.
+fn check(width: Int, broad_length: Int, spacing: Int, limit: Int) {
+  layout = "hosts {spacing} apart, under a /{broad_length} of {width} bits"
+  var table = Table<Text>.new(width)
+  table.insert(prefix_at(width, 0, broad_length), "x".repeat(large_value_size))
+  for index in 0..entry_count {
+    table.insert(prefix_at(width, index * spacing, width), "hop {index}")
   }
 
-  before = peak_memory()
-  compressed = table.compressed()
-  growth = peak_memory() - before
-  Console.print("compress {table.size} to {compressed.size}: {growth / megabyte} MB")
-  if growth > 32 * megabyte { panic("compressing took too much memory") }
+  check_peak("insert", layout, limit)
+
+  entries = table.entries()
+  check_peak("entries", layout, limit)
+
+  if not table.gaps().all(gap => table.gaps_in(gap) == [gap]) { panic("a gap is one gap") }
+  check_peak("gaps", layout, limit)
+
+  var compressed = table.compressed()
+  check_peak("compressed", layout, limit)
+
+  if table.first_difference(compressed) is some(address) { panic("they differ at {address}") }
+  check_peak("first_difference", layout, limit)
+
+  // This may keep a copy for each bit, since every piece is an entry.
+  compressed.carve(prefix_at(width, 0, width))
+  check_peak("carve", layout, limit)
+
+  for entry in reverse entries { table.remove(entry.prefix) }
+  check_peak("remove", layout, limit)
+}
+
+// The peak never falls, so the first call to find it over the limit is the one that took too much.
+fn check_peak(call: Str, layout: Str, limit: Int) {
+  excess = peak_memory() - limit
+  if excess > 0 {
+    Console.print("{call} took {excess / megabyte} MB too much, with {layout}")
+    panic("a call took too much memory")
+  }
+}
+
+fn main() {
+  start = peak_memory()
+  for width in [32, 128] {
+    for broad_length in [0, 8] {
+      // The large value is hidden, ties with each host, outvotes them, or leaves each an island.
+      for spacing in [1, 2, 3, 1000] { check(width, broad_length, spacing, start + allowance) }
+    }
+  }
+
+  Console.print("The peak rose by {(peak_memory() - start) / megabyte} MB.")
 }
