@@ -86,11 +86,12 @@ the calls that a user makes.
 - The failures' messages, and which width a `WrongWidth` calls the expected one.
 - That a program which imports the package can be released, with nothing of the package's to prove
   (test/importer.sh).
+- That no call copies a broad entry's value for each of the entries under it (test/memory.stet).
+  Nothing else about memory is checked.
 - Speed. test/large.stet fails if a step on 100,000 or a million entries gets about four times slower
   than it is on its slowest workload, compared with a job of std's that's timed in the same run.
 
 The table's tests also compare it with a slow model that shares none of its code (tests/model.tests).
-Nothing checks how much memory it takes.
 
 ## What's checked at run time
 Recursion goes down at most once for each bit, but the stack's depth isn't proved. Nor are a few

@@ -1,21 +1,22 @@
 // The answers that a region would best inherit from the entries above it. With any of them, the
 // region needs its fewest entries. With any other it needs just one more, for the whole region.
 
-pub type Choices<V: Owned + Copy + Key> =
+// V needn't be Owned. Compression makes it a borrow of one of the table's values.
+pub type Choices<V: Copy + Key> =
   // The region has an uncovered address, so it can't inherit a value at any price.
   | has_gap
   | one(V)
   | several(Several<V>)
 
-type Several<V: Owned + Copy + Key> { values: Set<V> }
+type Several<V: Copy + Key> { values: Set<V> }
   claim @values.size > 0
 
 // The choice for a region whose addresses all have this answer.
-pub fn Choices.only(answer: read V?) -> Choices<V> {
+pub fn Choices.only(take answer: V?) -> Choices<V> {
   if answer is some(value) { :one(value) } else { :has_gap }
 }
 
-pub fn Choices.accepts(self, answer: read V?) -> Bool {
+pub fn Choices.accepts(self, answer: V?) -> Bool {
   value = answer else return self is :has_gap
   match self {
     :has_gap => false
@@ -25,7 +26,7 @@ pub fn Choices.accepts(self, answer: read V?) -> Bool {
 }
 
 // The choice to state, if the region can't inherit one.
-pub fn Choices.first(self) -> read V? {
+pub fn Choices.first(self) -> V? {
   claim @accepts(result)
 
   match self {

@@ -34,10 +34,11 @@ pub fn compress<V: Owned + Copy + Key>(root: Trie<V>, region: Block) -> Trie<V> 
 }
 
 // A plan keeps just one of its region's choices, and how to work out the rest. Keeping them all
-// would store a value once for each level above it, which can take gigabytes.
+// would store a value once for each level above it, which can take gigabytes. It borrows that
+// choice from the trie, since a broad entry's value may be the choice of every region under it.
 type Plan<V: Owned + Copy + Key> {
   // The choice that the region states if it can't inherit one, or none if the region has a gap.
-  best: V?,
+  best: read V?,
   shape: Shape<V>,
 }
 
@@ -54,7 +55,7 @@ type Shape<V: Owned + Copy + Key> =
 type Rule = best_alone | both | either
 
 // Returns the plan for the view's region, and all of that region's choices.
-fn Plan.of(view: View<V>) -> (Plan<V>, Choices<V>) {
+fn Plan.of(view: View<V>) -> (Plan<V>, Choices<read V>) {
   spec plan = result.0
   claim plan.is_sound(view.region) and plan.has_choices(result.1)
   claim view.inherited is none or plan.best is not none
@@ -106,9 +107,9 @@ fn Plan.of(view: View<V>) -> (Plan<V>, Choices<V>) {
 
 // The best choices for a region are those that suit both of its halves, or failing that, either.
 fn merge<V: Owned + Copy + Key>(
-  take lower: Choices<V>,
-  take upper: Choices<V>,
-) -> (Rule, Choices<V>) {
+  take lower: Choices<read V>,
+  take upper: Choices<read V>,
+) -> (Rule, Choices<read V>) {
   if lower is :has_gap or upper is :has_gap { return (:best_alone, :has_gap) }
   if not lower.overlaps(upper) { return (:either, lower.union(upper)) }
 

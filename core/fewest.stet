@@ -27,7 +27,7 @@ spec fn Plan.is_choice(self, answer: V?) -> Bool {
   }
 }
 
-spec fn Plan.has_choices(self, choices: Choices<V>) -> Bool {
+spec fn Plan.has_choices(self, choices: Choices<read V>) -> Bool {
   (@best is none) == (choices is :has_gap)
     and @is_choice(none) == (@best is none)
     and every value: V { @is_choice(value) == choices.accepts(value) }

@@ -7,7 +7,7 @@ part of compression
 // This is none if there are more choices than a Set can hold, which then counts as every value.
 // The proof needs that case because the code skips the unions just above an island, so nothing
 // shows that those would fit.
-spec fn plain_choices<V: Owned + Copy + Key>(table: Trie<V>, region: Block) -> Choices<V>? {
+spec fn plain_choices<V: Owned + Copy + Key>(table: Trie<V>, region: Block) -> Choices<read V>? {
   decreases region.size()
 
   if region.is_single() { return Choices.only(table.answer(region.first)) }
@@ -17,7 +17,10 @@ spec fn plain_choices<V: Owned + Copy + Key>(table: Trie<V>, region: Block) -> C
 }
 
 // To a proof, this is none if `merge` doesn't return.
-fn try_merge<V: Owned + Copy + Key>(take lower: Choices<V>, take upper: Choices<V>) -> Choices<V>? {
+fn try_merge<V: Owned + Copy + Key>(
+  take lower: Choices<read V>,
+  take upper: Choices<read V>,
+) -> Choices<read V>? {
   merge(lower, upper).1
 }
 

@@ -2,7 +2,7 @@ import prefixes { Prefix, Table }
 import random
 import ./model {
   Color, Leading, Model, Window, all_addresses, all_prefixes, answer, fewest_entries, model_of,
-  windows,
+  model_width, windows,
 }
 
 fn table_of(entries: [(Str, Str)]) -> Table<Text> {
@@ -108,6 +108,29 @@ test "ties among many values are broken by the answers alone" (seed: u64) {
       }
     }
   }
+}
+
+fn renamed<V: Owned + Copy>(table: Table<Int>, name: fn(Int) -> V) -> Table<V> {
+  var other = Table<V>.new(table.width)
+  for entry in table.entries() { other.insert(entry.prefix, name(entry.value)) }
+  other
+}
+
+fn expect_same_entries<V: Owned + Copy + Key>(table: Table<Int>, name: fn(Int) -> V) {
+  expect renamed(table, name).compressed().entries() == renamed(table.compressed(), name).entries()
+}
+
+data Route { interface: Text, metric: Int }
+
+// Compression borrows these values, and has to match them by what they hold and not where they are.
+test "values of any type are compressed as numbers are" (values: [u8; 32]) {
+  var table = Table<Int>.new(model_width)
+  for number, bits in all_addresses() { table.insert(Prefix.parse(bits), values[number] % 6) }
+
+  expect_same_entries(table, number => "hop {number}")
+  expect_same_entries(table, number => List.filled(number, true))
+  expect_same_entries(table, number => Route { interface: "eth{number / 2}", metric: number % 2 })
+  expect_same_entries<Text?>(table, number => if number == 0 { none } else { "hop {number}" })
 }
 
 // This needs no reasoning about halves, and so it checks the model's `fewest_entries` too.
