@@ -77,6 +77,16 @@ test "a failure's message says what was wrong" {
   expect "{backward}" == "the range from 10 to 01 runs backward"
 }
 
+fn refusal_as_prefix(text: Str) -> Text {
+  _ = Prefix.parse(text) catch e { return "{e}" }
+  "accepted"
+}
+
+test "a slip in a route isn't blamed on its notation" {
+  expect refusal_as_prefix("10.1.2.3") == `"10.1.2.3" is an address, and has no prefix length`
+  expect refusal_as_prefix("10.1.2.3/8") == `"10.1.2.3/8" has bits set after its prefix length`
+}
+
 // Reading back can't show a slip that parsing and printing share, so these say which number it is.
 test "an IP address is a number with its first byte highest" {
   expect Address.parse("1.2.3.4") == Address.of(32, 0x0102_0304)
