@@ -82,9 +82,33 @@ fn refusal_as_prefix(text: Str) -> Text {
   "accepted"
 }
 
+fn refusal_as_address(text: Str) -> Text {
+  _ = Address.parse(text) catch e { return "{e}" }
+  "accepted"
+}
+
 test "a slip in a route isn't blamed on its notation" {
   expect refusal_as_prefix("10.1.2.3") == `"10.1.2.3" is an address, and has no prefix length`
   expect refusal_as_prefix("10.1.2.3/8") == `"10.1.2.3/8" has bits set after its prefix length`
+}
+
+test "well-formed text is refused with its real fault" (other: Width, number: U128, count: u8) {
+  for width in [32, 128, other] {
+    address = try Address.of_u128(width, number.shr(128 - width))
+    prefix = try Prefix.containing(address, count % width)
+    for text in ["{prefix}", prefix.bits()] {
+      expect refusal_as_address(text) == "\"{text}\" is a prefix, and not an address"
+    }
+
+    if width is 32 | 128 {
+      expect refusal_as_prefix("{address}")
+        == "\"{address}\" is an address, and has no prefix length"
+
+      stray = "{prefix.last()}/{prefix.length()}"
+      expect refusal_as_prefix(stray) == "\"{stray}\" has bits set after its prefix length"
+      expect refusal_as_address(stray) == refusal_as_prefix(stray)
+    }
+  }
 }
 
 // Reading back can't show a slip that parsing and printing share, so these say which number it is.
