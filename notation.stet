@@ -6,7 +6,15 @@ part of prefixes
 pub data Malformed { text: Text }
 
 Malformed is Shown {
-  fn text(self) -> Text { "\"{@text}\" isn't in IP notation or bit notation" }
+  fn text(self) -> Text { "\"{@text}\" {fault_of(@text)}" }
+}
+
+// Why a parser refused the text. If one of the two accepts it, then it was given to the other.
+fn fault_of(text: Str) -> Str {
+  if addr.parse(text) is not none { return "is an address, and has no prefix length" }
+  if parse_prefix(text) is not none { return "is a prefix, and not an address" }
+  if addr.parse_net_masked(text) is not none { return "has bits set after its prefix length" }
+  "isn't in IP notation or bit notation"
 }
 
 // Reads an IP address, such as 10.1.2.3 or 2001:db8::1, or a row of bits, such as 10110011.
@@ -18,13 +26,15 @@ pub fn Address.parse(text: Str) -> Address fails Malformed {
 // Reads a network, such as 10.0.0.0/8 or 2001:db8::/32, or a row of bits with a star for each free
 // one, such as 101*****. It refuses 10.1.2.3/8, where either the address or the length is a slip.
 pub fn Prefix.parse(text: Str) -> Prefix fails Malformed {
-  if text.has('/') {
-    return Prefix.from_net(addr.parse_net(text) else fail Malformed { text })
-  }
+  parse_prefix(text) else fail Malformed { text }
+}
+
+fn parse_prefix(text: Str) -> Prefix? {
+  if text.has('/') { return Prefix.from_net(try addr.parse_net(text)) }
 
   (fixed, _) = text.cut('*')
-  if not text.bytes[fixed.size..].all(bit => bit == '*') { fail Malformed { text } }
-  first = parse_bits(text.replace("*", "0")) else fail Malformed { text }
+  if not text.bytes[fixed.size..].all(bit => bit == '*') { return none }
+  first = try parse_bits(text.replace("*", "0"))
   Prefix.containing(first, fixed.size) else panic("the fixed bits are among the text's")
 }
 
