@@ -88,8 +88,10 @@ the calls that a user makes.
   (test/importer.sh).
 - That no call copies a broad entry's value for each of the entries under it (test/memory.stet).
   Nothing else about memory is checked.
-- Speed. test/large.stet fails if a step on 100,000 or a million entries gets about four times slower
-  than it is on its slowest workload, compared with a job of std's that's timed in the same run.
+- Speed. test/large.stet times `insert`, `remove`, `lookup`, `entries`, `carve`, `gaps`, `compressed`
+  and `first_difference` on 100,000 and a million entries. It fails if one gets about four times slower
+  than it is on its slowest workload, compared with a job of std's that's timed in the same run. The
+  other calls aren't timed.
 
 The table's tests also compare it with a slow model that shares none of its code (tests/model.tests).
 

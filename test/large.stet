@@ -37,6 +37,8 @@ table Step | limit: F64 {
   look_up  | 90.0
   gaps     | 25.0
   carve    | 3.0
+  list     | 8.0
+  remove   | 38.0
 }
 
 // The time that it takes to sort that many random keys and fill a Map with them. It runs none of
@@ -100,8 +102,17 @@ fn run(workload: Workload, count: Size) -> List<Step> {
   for hole in holes { compressed.carve(hole) }
   watch.lap(:carve, "{holes.size}")
 
+  listed = table.entries()
+  watch.lap(:list, "{listed.size}")
+
   lowest = holes.map(hole => hole.first()).min_by(address => address.number)
   if table.first_difference(compressed) != lowest { panic("the lowest hole wasn't found") }
+
+  watch.start = Clock.monotonic()
+  for entry in listed { table.remove(entry.prefix) }
+  if table.size != 0 { panic("an entry wasn't listed, or wasn't removed") }
+  watch.lap(:remove, "{listed.size}")
+
   watch.too_slow
 }
 
