@@ -45,7 +45,7 @@ fn parse_bits(text: Str) -> Address? {
     number = number.shl(1).bit_or(U128 { low: u64(try bit.to_digit(2)) })
   }
 
-  Address.of_u128(width, number)
+  Address.of_u128(width, number) else panic("the number has one bit for each of the text's")
 }
 
 // The width is 32 for IPv4 and 128 for IPv6, even for an IPv4-mapped address.
@@ -71,7 +71,9 @@ pub fn Prefix.from_net(net: addr.Net) -> Prefix {
 }
 
 // Returns none unless the width is 32 or 128.
-pub fn Prefix.to_net(self) -> addr.Net? { addr.Net.new(try @first().to_ip(), @length()) }
+pub fn Prefix.to_net(self) -> addr.Net? {
+  addr.Net.new(try @first().to_ip(), @length()) else panic("a prefix's length is at most its width")
+}
 
 // The address in bit notation, whatever its width.
 pub fn Address.bits(self) -> Text {
