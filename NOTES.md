@@ -8,6 +8,14 @@
   uncovered address. "Fewest" is among those tables. A user who wants reject entries can add a
   default whose value means "reject".
 - **What is a block carved out of?** It could be another block or a table, so both are offered.
+- **Is a bare IP address a prefix?** `Prefix.parse` refuses 10.1.2.3, and says that it has no length.
+  It could read it as 10.1.2.3/32, as std's `addr.parse_net` does. That would suit block lists that mix
+  hosts with networks, but a forgotten length would then pass unnoticed.
+- **Do two NaNs agree?** Values are compared with `==`, so a table of floats disagrees with itself at
+  the first address whose answer is NaN. The alternative is to refuse floats, as compression does.
+- **Should the gaps come one at a time?** They're returned as one list, which for a million scattered
+  IPv6 hosts has over 100 million prefixes, and takes gigabytes. An iterator would avoid that, and
+  let a caller stop at the first gap that's large enough.
 
 ## Rules that must always hold
 1. The longest prefix that matches an address decides its answer. That's the one with the most
@@ -23,6 +31,8 @@
 9. Tables with the same answers compress to the same entries.
 10. A program that imports the package has none of its claims to prove, whatever its values are. So a
     function with a `proved require` is private or `internal`, and never `pub`.
+11. A call's memory depends on the table and its result. It never holds a copy of a broad entry's
+    value for each of the entries under it.
 
 ## Other rules
 - A prefix with bits set after its length, such as 10.1.2.3/8, is refused. `Prefix.containing` clears

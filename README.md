@@ -24,8 +24,8 @@ demo/main.stet is a longer program, which also carves, compares and lists gaps.
 ## Addresses and prefixes
 Each has a width, from 1 to 128 bits. `parse` reads IP notation (`10.1.2.3`, `2001:db8::/32`) and bit
 notation (`10110011`, `101*****`). They print in IP notation if the width is 32 or 128, and otherwise
-in bits. A call that mixes widths fails with `WrongWidth` and changes nothing, except that `contains`
-and `covers` just say no.
+in bits. A prefix in IP notation needs its length, so one host is `10.1.2.3/32`. A call that mixes
+widths fails with `WrongWidth` and changes nothing, except that `contains` and `covers` just say no.
 
 | Call | What it does |
 |-|-|
@@ -55,6 +55,9 @@ they have to be able to be a Map's key, so they can't be floats.
 With a million entries, an insert or a lookup takes 1 to 2 µs, compressing about a second, and
 comparing half a second or less. test/large.stet measures that.
 
+The gaps can far outnumber the entries. A lone IPv6 host leaves about 110, so listing those around
+100,000 hosts takes 800 MB. `gaps_in` lists a part at a time.
+
 ## What's proved
 - A prefix of length n holds exactly the addresses of its width that share its first n bits.
   `containing` gives the length that was asked for, `first` and `last` are the lowest and highest
@@ -80,6 +83,9 @@ checked with Text or Int as the type of the values, and rely on what std says of
 `Set`. The one about the same entries also supposes that merging two sets of values returns, which
 `stet prove` lists under Assumed, as `try_merge`. proved.stet states some of the rules again, through
 the calls that a user makes.
+
+A claim of your own that relies on these is proved again for your type of value. The prover can't yet
+do that for `compressed` if the value is an optional, or a tuple that holds one. Use a record there.
 
 ## What's only tested
 - Parsing, printing, and converting to and from std's `addr`.
