@@ -55,8 +55,8 @@ they have to be able to be a Map's key, so they can't be floats.
 With a million entries, an insert or a lookup takes 1 to 2 µs, compressing about a second, and
 comparing half a second or less. test/large.stet measures that.
 
-The gaps can far outnumber the entries. A lone IPv6 host leaves about 110, so listing those around
-100,000 hosts takes 800 MB. `gaps_in` lists a part at a time.
+The gaps can far outnumber the entries. There are 11 million around 100,000 scattered IPv6 hosts, and
+listing them takes 800 MB. `gaps_in` lists a part at a time.
 
 ## What's proved
 - A prefix of length n holds exactly the addresses of its width that share its first n bits.
