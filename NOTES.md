@@ -1,21 +1,7 @@
 # Notes
 
 ## Open questions about the spec
-- **How wide can an address be?** The spec only says "fixed-width". Each table has a width from 1 to
-  128 bits, which is enough for IPv6 and for a 32-digit number at four bits a digit.
-- **May a compressed table say "no value here"?** A router could punch a hole in a broad route with
-  a reject entry. The spec has no such entry, so every entry has a value, and none may cover an
-  uncovered address. "Fewest" is among those tables. A user who wants reject entries can add a
-  default whose value means "reject".
-- **What is a block carved out of?** It could be another block or a table, so both are offered.
-- **Is a bare IP address a prefix?** `Prefix.parse` refuses 10.1.2.3, and says that it has no length.
-  It could read it as 10.1.2.3/32, as std's `addr.parse_net` does. That would suit block lists that mix
-  hosts with networks, but a forgotten length would then pass unnoticed.
-- **Do two NaNs agree?** Values are compared with `==`, so a table of floats disagrees with itself at
-  the first address whose answer is NaN. The alternative is to refuse floats, as compression does.
-- **Should the gaps come one at a time?** They're returned as one list, which for a million scattered
-  IPv6 hosts has over 100 million prefixes, and takes gigabytes. An iterator would avoid that, and
-  let a caller stop at the first gap that's large enough.
+None.
 
 ## Rules that must always hold
 1. The longest prefix that matches an address decides its answer. That's the one with the most
@@ -33,8 +19,20 @@
     function with a `proved require` is private or `internal`, and never `pub`.
 11. A call's memory depends on the table and its result. It never holds a copy of a broad entry's
     value for each of the entries under it.
+12. After every step of a plan, each address has its old answer or its new one, and once it has the
+    new one it keeps it. Uncovered counts as an answer, so an address on which the tables agree is
+    never disturbed.
+13. Applying a plan to its old table gives exactly the new entries. Undoing from any point gives
+    exactly the old ones.
+14. The runs hold exactly the addresses whose answer changes, each with its true answers. They're as
+    long as possible, and depend on the answers alone.
+15. A plan has one step for each prefix whose entry differs, and no other. The same entries always
+    give the same plan.
+16. Steps are applied all together or not at all.
 
 ## Other rules
+- "Fewest" is among tables without reject entries: every entry has a value, and none covers an
+  uncovered address. A user who wants them can add a default whose value means "reject".
 - A prefix with bits set after its length, such as 10.1.2.3/8, is refused. `Prefix.containing` clears
   them on purpose.
 - An IPv4-mapped IPv6 address has a width of 128, so an IPv4 table refuses it.
@@ -43,3 +41,8 @@
   nothing.
 - Two tables disagree on an address that only one of them covers.
 - Carving doesn't compress. A piece of a split entry is kept even if longer prefixes hide all of it.
+- A plan makes all its adds and changes before any removal. So its peak is the old entries plus the
+  adds, though another safe order may have a lower one.
+- Applying checks every step's width first, so `WrongWidth` wins over an earlier step that doesn't fit.
+- Undoing steps of mixed widths fails with `WrongWidth`, and expects the first step's width.
+- A user's step that changes a value to the same value fits, if the entry has that value.

@@ -38,7 +38,8 @@ widths fails with `WrongWidth` and changes nothing, except that `contains` and `
 
 ## Tables
 Values can be of any type that can be copied. To compare tables they need `==`, and to compress one
-they have to be able to be a Map's key, so they can't be floats.
+they have to be able to be a Map's key, so they can't be floats. NaN agrees with nothing, so a table
+disagrees with itself wherever that's its answer.
 
 | Call | What it does |
 |-|-|
