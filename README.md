@@ -107,5 +107,5 @@ Recursion goes down at most once for each bit, but the stack's depth isn't prove
 conversions, counts and indexes, or four `panic`s in notation.stet, which say that a length or a number
 fits its width.
 
-Four functions in core/ check that their arguments lie in the same region. If that were a
+Four private functions check that their arguments lie in the same region. If that were a
 `proved require`, every importer would have to prove it again for its own values.

@@ -7,12 +7,12 @@ part notation, table
 
 import addr
 import u128 { U128 }
-import ./core/blocks { Block }
-import ./core/carving
-import ./core/compression
-import ./core/covers
-import ./core/trie { Trie }
-import ./core/views { View }
+import ./blocks { Block }
+import ./carving
+import ./compression
+import ./covers
+import ./trie { Trie }
+import ./views { View }
 
 // The number of bits in an address, such as 32 for IPv4 or 128 for IPv6.
 pub type Width = Int where 1 <= it <= 128

@@ -1,5 +1,5 @@
-// The table itself. Its methods check widths and state the package's promises, and the modules in
-// core/ do the work.
+// The table itself. Its methods check widths and state the package's promises, and the private
+// modules beside it do the work.
 
 part of prefixes
 
