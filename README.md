@@ -106,6 +106,3 @@ The table's tests also compare it with a slow model that shares none of its code
 Recursion goes down at most once for each bit, but the stack's depth isn't proved. Nor are a few
 conversions, counts and indexes, or four `panic`s in notation.stet, which say that a length or a number
 fits its width.
-
-Four private functions check that their arguments lie in the same region. If that were a
-`proved require`, every importer would have to prove it again for its own values.

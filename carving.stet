@@ -9,13 +9,13 @@ import ./trie { Trie }
 // Leaves the hole without an answer, and returns the change in the number of entries. No entry may
 // stay above the hole, so the value of each is handed down as `inherited`, to the halves that the
 // path to the hole passes by.
-pub fn carve<V: Owned + Copy>(
+internal fn carve<V: Owned + Copy>(
   edit root: Trie<V>,
   region: Block,
   take inherited: V?,
   hole: Block,
 ) -> Int {
-  require root.is_within(region), region.covers(hole)
+  proved require root.is_within(region), region.covers(hole)
   claim root.is_within(region) and root.count() == (old root).count() + result
   claim every address: U128 {
     if region.contains(address) {

@@ -13,8 +13,8 @@ import ./choices { Choices }
 import ./trie { Trie }
 import ./views { View }
 
-pub fn compress<V: Owned + Copy + Key>(root: Trie<V>, region: Block) -> Trie<V> {
-  require root.is_within(region)
+internal fn compress<V: Owned + Copy + Key>(root: Trie<V>, region: Block) -> Trie<V> {
+  proved require root.is_within(region)
   claim result.is_within(region) and result.agrees_in(region, root)
   claim every rival: Trie<V> {
     if rival.is_within(region) and rival.agrees_in(region, root) { rival.count() >= result.count() }

@@ -16,7 +16,7 @@ pub type Node<V: Owned + Copy> {
   claim if @block.is_single() { @lower is :empty and @upper is :empty }
   claim @value is not none or @lower is :node(_) and @upper is :node(_)
 
-pub fn Trie.is_within(self, region: Block) -> Bool {
+pub spec fn Trie.is_within(self, region: Block) -> Bool {
   if self is :node(node) { region.covers(node.block) } else { true }
 }
 

@@ -25,8 +25,8 @@ pub spec fn View.answer(self, address: U128) -> V? { @trie().answer(address) els
 pub spec fn View.count(self) -> Int { @trie().count() }
 
 // A view of a whole trie, which inherits nothing.
-pub fn View.of(root: Trie<V>, region: Block) -> View<V> {
-  require root.is_within(region)
+internal fn View.of(root: Trie<V>, region: Block) -> View<V> {
+  proved require root.is_within(region)
   claim result.region == region and result.inherited is none and identical(result.trie(), root)
 
   View { region, top: top_of(root), inherited: none }
@@ -93,8 +93,8 @@ pub spec fn View.agrees_with(self, other: View<V>) -> Bool {
 }
 
 // Returns the lowest address in the region that the two answer differently.
-pub fn View.first_difference<V: Owned + Copy + Equal>(self, other: View<V>) -> U128? {
-  require other.region == @region
+internal fn View.first_difference<V: Owned + Copy + Equal>(self, other: View<V>) -> U128? {
+  proved require other.region == @region
   claim if result is some(found) {
     @region.contains(found) and @answer(found) != other.answer(found)
   }
