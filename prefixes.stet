@@ -3,7 +3,7 @@
 
 pub module
 
-part notation, table
+part notation, runs, table
 
 import addr
 import u128 { U128 }

@@ -1,7 +1,7 @@
 // A slow, plain table to check the package against. It's written from the spec's words, over rows
 // of bits as text, and shares no code with the package.
 
-import prefixes { Prefix, Table }
+import prefixes { Prefix, Table, Width }
 
 // With so few bits and values, generated entries often nest, touch and agree.
 pub const model_width = 5
@@ -97,4 +97,26 @@ fn fewest_under(model: Model, bits: Str, width: Size) -> List<Int?> {
 
   with_own_entry = below[1..].filter_map(count => (try count) + 1)
   below.map(count => (with_own_entry + [count].filter_map(each => each)).min())
+}
+
+// A table for a worked case, from text such as "0** a, 00* b".
+pub fn table_of(width: Width, entries: Str) -> Table<Text> {
+  var table = Table<Text>.new(width)
+  for entry in entries.split(',').filter(entry => not entry.is_blank()) {
+    (prefix, value) = entry.trim().cut(' ')
+    table.insert(Prefix.parse(prefix), value else panic("each entry has a value"))
+  }
+
+  table
+}
+
+// What an old table and a new one each have for a prefix.
+pub type Edit = (Leading, Color?, Color?)
+
+// Two models that often have the same prefixes, with the same values or different ones.
+pub fn models_of(edits: [Edit]) -> (Model, Model) {
+  (
+    model_of(edits.filter_map(((leading, before, _)) => (leading, try before))),
+    model_of(edits.filter_map(((leading, _, after)) => (leading, try after))),
+  )
 }
