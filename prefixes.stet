@@ -3,7 +3,7 @@
 
 pub module
 
-part notation, runs, steps, table
+part notation, plans, runs, steps, table
 
 import addr
 import u128 { U128 }

@@ -1,0 +1,146 @@
+import prefixes { Misfit, Plan, Prefix, Step, Table, WrongWidth, undo_steps }
+import random
+import ./model {
+  Color, Edit, Model, Window, all_addresses, all_prefixes, answer, models_of, table_of, windows,
+}
+
+// Takes the plan a step at a time, and looks at every address after each.
+fn check_rollout(window: Window, from: Model, to: Model) {
+  (start, target) = (window.table(from), window.table(to))
+  plan = start.plan_to(target)
+  journeys = all_addresses().map(bits => {
+    (window.prefix(bits).last(), answer(from, bits), answer(to, bits))
+  })
+
+  var table = copy start, peak = start.size, has_arrived = journeys.map(((_, a, b)) => a == b)
+  for index, step in plan.steps {
+    table.apply([step])
+    peak = max(peak, table.size)
+    for at, (address, before, after) in journeys {
+      if table.lookup(address) == after {
+        has_arrived[at] = true
+      } else {
+        expect table.lookup(address) == before and not has_arrived[at]
+      }
+    }
+
+    var undone = copy table
+    undone.apply(undo_steps(plan.steps[..index + 1]))
+    expect undone.entries() == start.entries()
+  }
+
+  expect table.entries() == target.entries()
+  expect plan.peak == peak
+}
+
+test "a plan never misroutes, ends at the target, and can be undone" (edits: List<Edit>) {
+  (from, to) = models_of(edits)
+  for window in windows { check_rollout(window, from, to) }
+}
+
+test "200 tables of 40 routes are safely replaced with their compressed forms" {
+  var rng = random.new(each(0..200))
+  window = windows[0]
+  var rows = all_prefixes()
+  rng.shuffle(edit rows)
+  from = Map.of(rows[..40], bits => (bits, Color.all[rng.below(3)]))
+  compressed = window.table(from).compressed().entries()
+  to = Map.of(compressed, entry => (entry.prefix.bits().replace("*", ""), entry.value))
+  check_rollout(window, from, to)
+}
+
+test "each prefix whose entry differs has one step, and no other has any" (edits: List<Edit>) {
+  (from, to) = models_of(edits)
+  for window in windows {
+    steps = window.table(from).plan_to(window.table(to)).steps
+    differing = all_prefixes().filter(bits => from.get(bits) != to.get(bits))
+    expect steps.size == differing.size
+    for bits in differing {
+      step = try steps.first_where(step => step.prefix() == window.prefix(bits))
+      expect step.before() == from.get(bits) and step.after() == to.get(bits)
+    }
+  }
+}
+
+// The same entries, put into a full table in the opposite order, before the rest are removed.
+fn built_another_way(window: Window, model: Model) -> Table<Color> {
+  var table = Table<Color>.new(window.width())
+  for bits in all_prefixes() { table.insert(window.prefix(bits), :red) }
+  for bits in reverse model.keys() { table.insert(window.prefix(bits), model[bits]) }
+  for bits in all_prefixes().filter(bits => not model.has(bits)) {
+    table.remove(window.prefix(bits))
+  }
+
+  table
+}
+
+test "the plan doesn't depend on how the tables were built" (edits: List<Edit>) {
+  (from, to) = models_of(edits)
+  window = windows[0]
+  expect built_another_way(window, from).plan_to(built_another_way(window, to))
+    == window.table(from).plan_to(window.table(to))
+}
+
+test "an exception is added before its default changes" {
+  expect table_of(128, "::/0 a").plan_to(table_of(128, "::/0 b, 2001:db8::1/128 a")) == Plan {
+    steps: [:add(Prefix.parse("2001:db8::1/128"), "a"), :change(Prefix.parse("::/0"), "a", "b")],
+    peak: 2,
+  }
+}
+
+test "a summary is added before its parts are removed" {
+  table = table_of(32, "10.0.0.0/24 east, 10.0.1.0/24 west, 10.0.2.0/23 east")
+  plan = table.plan_to(table.compressed())
+  expect plan.steps.size == 3 and plan.peak == 4
+  expect plan.steps[0] == :add(Prefix.parse("10.0.0.0/22"), "east")
+  expect plan.steps.has(:remove(Prefix.parse("10.0.0.0/24"), "east"))
+  expect plan.steps.has(:remove(Prefix.parse("10.0.2.0/23"), "east"))
+}
+
+test "the plan finds the only safe order" {
+  expect table_of(3, "0** a, 00* b, 000 c").plan_to(table_of(3, "0** d, 01* a")) == Plan {
+    steps: [
+      :add(Prefix.parse("01*"), "a"),
+      :change(Prefix.parse("0**"), "a", "d"),
+      :remove(Prefix.parse("00*"), "b"),
+      :remove(Prefix.parse("000"), "c"),
+    ],
+    peak: 4,
+  }
+}
+
+test "a table needs no steps to itself, and has no plan to another width" {
+  table = table_of(3, "0** a, 00* b, 000 c")
+  expect table.plan_to(table) == Plan { steps: [], peak: 3 }
+  expect table.plan_to(table_of(4, "")) fails WrongWidth { expected: 3, found: 4 }
+}
+
+test "an entry whose value is none has to be added" {
+  var target = Table<Text?>.new(3)
+  target.insert(Prefix.parse("1**"), none)
+  expect Table<Text?>.new(3).plan_to(target)
+    == Plan { steps: [:add(Prefix.parse("1**"), none)], peak: 1 }
+}
+
+test "values only need ==, so a route can have a set of next hops" {
+  var table = Table<Set<Int>>.new(1), target = Table<Set<Int>>.new(1)
+  table.insert(Prefix.parse("*"), Set.of([1, 2]))
+  target.insert(Prefix.parse("*"), Set.of([2, 1]))
+  target.insert(Prefix.parse("1"), Set.of([3]))
+  expect table.changes_to(target).size == 1
+
+  plan = table.plan_to(target)
+  expect plan.steps == [:add(Prefix.parse("1"), Set.of([3]))]
+  table.apply(plan.steps)
+  expect table.entries() == target.entries()
+}
+
+test "NaN agrees with nothing, so a step that expects it never fits" {
+  var table = Table<F64>.new(1)
+  table.insert(Prefix.parse("1"), 0.0 / 0.0)
+  expect table.first_difference(table) == Prefix.parse("1").first()
+  expect table.changes_to(table).size == 1
+
+  plan = table.plan_to(table)
+  expect table.apply(plan.steps) fails Misfit { position: 0, .. }
+}
