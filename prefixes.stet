@@ -11,6 +11,7 @@ import ./blocks { Block }
 import ./carving
 import ./compression
 import ./covers
+import ./stretches { Stretch }
 import ./trie { Trie }
 import ./views { View }
 

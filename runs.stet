@@ -26,21 +26,38 @@ pub fn Table.changes_in<V: Owned + Copy + Equal>(
   check_width(@width, within.width)
   check_width(@width, target.width)
 
-  var runs = List<Run<V>>(), first = within.block.first
-  loop {
-    (before, limit) = @trie.stretch(first, within.block.last, none)
-    (after, last) = target.trie.stretch(first, limit, none)
-    if before != after {
-      add_run(edit runs, Run {
-        first: Address { width: @width, number: first },
-        last: Address { width: @width, number: last },
-        before,
-        after,
-      })
-    }
+  var runs = List<Run<V>>()
+  add_changes(edit runs, @width, @stretch(within), target.stretch(within))
+  runs
+}
 
-    if last == within.block.last { return runs }
-    first = last.wrapping_add(U128 { low: 1 })
+fn Table.stretch(self, within: Prefix) -> Stretch<V> {
+  Stretch.of(@trie, within.block.first, within.block.last, none)
+}
+
+// Cuts a range until neither table has an edge inside it, and adds the pieces whose answer changes.
+fn add_changes<V: Owned + Copy + Equal>(
+  edit runs: List<Run<V>>,
+  width: Width,
+  before: Stretch<V>,
+  after: Stretch<V>,
+) {
+  from before, after
+
+  if (before.edge() else after.edge()) is some(edge) {
+    (lower_before, upper_before) = before.cut(edge)
+    (lower_after, upper_after) = after.cut(edge)
+
+    // allow(deep-input): each table has at most 128 levels, and three edges at each.
+    add_changes(edit runs, width, lower_before, lower_after)
+    add_changes(edit runs, width, upper_before, upper_after)
+  } else if before.inherited != after.inherited {
+    add_run(edit runs, Run {
+      first: Address { width, number: before.first },
+      last: Address { width, number: before.last },
+      before: before.inherited,
+      after: after.inherited,
+    })
   }
 }
 

@@ -131,32 +131,6 @@ pub fn Trie.longest_match(self, address: U128) -> read Node<V>? {
   if deeper is none and node.value is not none { node } else { deeper }
 }
 
-// Returns the answer for `first`, and an address up to `limit` until which that answer lasts. It
-// stops at the edge of any node's block, so the next stretch may have the same answer.
-internal fn Trie.stretch(self, first: U128, limit: U128, inherited: read V?) -> (read V?, U128) {
-  proved require first <= limit
-  claim first <= result.1 <= limit
-  claim every address: U128 {
-    if first <= address <= result.1 { identical(@answer(address) else inherited, result.0) }
-  }
-
-  claim terminates
-
-  :node(node) = self else return (inherited, limit)
-  if node.block.last < first { return (inherited, limit) }
-  if first < node.block.first {
-    return (inherited, min(limit, node.block.first.wrapping_sub(U128 { low: 1 })))
-  }
-
-  background: read V? = if node.value is some(value) { value } else { inherited }
-  lower = node.block.lower()
-  if lower.contains(first) {
-    node.lower.stretch(first, min(limit, lower.last), background)
-  } else {
-    node.upper.stretch(first, min(limit, node.block.last), background)
-  }
-}
-
 // The entries in order of their first addresses, with a block before those inside it.
 pub spec fn Trie.listed(self) -> [(Block, V)] {
   claim result.size == @count()

@@ -97,3 +97,20 @@ test "there are no runs across widths" {
   expect table.changes_in(Prefix.parse("0**"), wider) fails WrongWidth { expected: 3, found: 4 }
   expect table.changes_in(Prefix.parse("0***"), table) fails WrongWidth { expected: 3, found: 4 }
 }
+
+test "tables can be as deep as addresses are wide" {
+  var table = Table<Int>.new(128), target = Table<Int>.new(128)
+  address = each(Prefix.everything(128).first(), Address.parse("01".repeat(64)))
+  for length in 0..=128 {
+    prefix = try Prefix.containing(address, length)
+    if length % 2 == 0 { table.insert(prefix, length) } else { target.insert(prefix, length) }
+  }
+
+  runs = table.changes_to(target)
+  expect runs.size == 129
+  for run in runs {
+    for end in [run.first, run.last] {
+      expect run.before == table.lookup(end) and run.after == target.lookup(end)
+    }
+  }
+}
