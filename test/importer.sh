@@ -12,7 +12,7 @@ cd "$folder/user"
 stet add "$package" net/prefixes > /dev/null
 
 cat > src/main.stet <<'END'
-import net/prefixes { Address, Prefix, Table, from_range }
+import net/prefixes { Address, Prefix, Table, from_range, undo_steps }
 
 type Zone = inside | outside
 data Route { interface: Text, gateway: Address? }
@@ -36,6 +36,17 @@ fn use_table<V: Owned + Copy + Key>(usual: V, rare: V) {
     and small.first_difference(table) == Address.parse("000")
     and small.gaps_in(Prefix.parse("0**")) == Prefix.parse("0**").subtract(Prefix.parse("01*"))
   Console.print("{small.entries().map(entry => entry.prefix)} {small.gaps()} {is_kept}")
+
+  runs = table.changes_to(small)
+  is_uncovered = runs[0].before == some(usual) and runs[0].after is none
+    and table.changes_in(Prefix.parse("00*"), small) == runs
+  plan = table.plan_to(small)
+  var live = copy table
+  live.apply(plan.steps)
+  has_arrived = live.entries() == small.entries()
+  live.apply(undo_steps(plan.steps))
+  is_back = live.entries() == table.entries()
+  Console.print("{runs.map(run => run.first)} {plan.peak} {is_uncovered} {has_arrived} {is_back}")
 }
 
 fn main() {
@@ -61,4 +72,7 @@ if grep '^Proved' release.log; then
 fi
 
 out/main > printed
-for _ in 1 2 3 4 5 6 7; do echo "[01*, 1**, 111] [00*] true"; done | diff - printed
+for _ in 1 2 3 4 5 6 7; do
+  echo "[01*, 1**, 111] [00*] true"
+  echo "[000] 6 true true true"
+done | diff - printed

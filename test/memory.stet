@@ -1,7 +1,7 @@
 // Checks that a call takes memory for the table and for its result, and not for a copy of a broad
 // entry's value at each of the entries under it.
 
-import prefixes { Address, Prefix, Table }
+import prefixes { Address, Prefix, Table, undo_steps }
 import u128 { U128 }
 import unix { Process }
 
@@ -28,6 +28,7 @@ fn check(width: Int, broad_length: Int, spacing: Int, limit: Int) {
   layout = "hosts {spacing} apart, under a /{broad_length} of {width} bits"
   var table = Table<Text>.new(width)
   table.insert(prefix_at(width, 0, broad_length), "x".repeat(large_value_size))
+  without_hosts = copy table
   for index in 0..entry_count {
     table.insert(prefix_at(width, index * spacing, width), "hop {index}")
   }
@@ -46,12 +47,37 @@ fn check(width: Int, broad_length: Int, spacing: Int, limit: Int) {
   if table.first_difference(compressed) is some(address) { panic("they differ at {address}") }
   check_peak("first_difference", layout, limit)
 
+  // The large value is an answer in each host's run, or in each run between two hosts.
+  var repainted = copy table
+  repainted.insert(prefix_at(width, 0, broad_length), "y".repeat(large_value_size))
+  check_rollout(table, without_hosts, layout, limit)
+  check_rollout(without_hosts, table, layout, limit)
+  check_rollout(table, repainted, layout, limit)
+
   // This may keep a copy for each bit, since every piece is an entry.
   compressed.carve(prefix_at(width, 0, width))
   check_peak("carve", layout, limit)
 
   for entry in reverse entries { table.remove(entry.prefix) }
   check_peak("remove", layout, limit)
+}
+
+fn check_rollout(table: Table<Text>, target: Table<Text>, layout: Str, limit: Int) {
+  runs = table.changes_to(target)
+  check_peak("changes_to", layout, limit)
+
+  if table.changes_in(Prefix.everything(table.width), target) != runs { panic("they're the same") }
+  check_peak("changes_in", layout, limit)
+
+  plan = table.plan_to(target)
+  check_peak("plan_to", layout, limit)
+
+  var live = copy table
+  live.apply(plan.steps)
+  check_peak("apply", layout, limit)
+
+  live.apply(undo_steps(plan.steps))
+  check_peak("undo_steps", layout, limit)
 }
 
 // The peak never falls, so the first call to find it over the limit is the one that took too much.
