@@ -1,68 +1,8 @@
-// Checks the package's answers and its speed on large tables. It takes the number of entries. By
-// default that's 100,000, so that a slow step fails early, and then a million, which is about the
-// size of the Internet's IPv4 routing table.
+// Checks the package's answers and its speed on large tables.
 
-import prefixes { Address, Entry, Prefix, Table }
+import prefixes { Entry }
 import random
-import u128 { U128 }
-
-table Workload  | width: Int | shortest: Int | longest: Int {
-  // Nested routes with a few hundred next hops.
-  ipv4_routes   | 32         | 16            | 24
-  // Lone addresses under a default, which leave about 100 empty levels above each entry.
-  ipv6_hosts    | 128        | 128           | 128
-  // Neighbors that all differ, under a staircase of other values. Every value is then a choice at
-  // every level, which is the most that compression can have to weigh.
-  all_different | 128        | 128           | 128
-}
-
-fn Workload.entry(self, index: Int, edit rng: random.Rng) -> Entry<Text> {
-  number = match self {
-    :all_different => U128 { low: u64(index) }
-    :ipv4_routes | :ipv6_hosts => U128 { high: rng.next(), low: rng.next() }.shr(128 - @width)
-  }
-
-  address = Address.of_u128(@width, number) else panic("the number fits the width")
-  length = max(@shortest, @longest - rng.next().trailing_zeros())
-  prefix = Prefix.containing(address, length) else panic("the length fits the width")
-  Entry { prefix, value: "hop {if self is :all_different { index } else { rng.below(300) }}" }
-}
-
-// Times are counted in yardsticks, so that the limits suit a machine of any speed. Each limit is
-// three or four times what the step takes on its slowest workload.
-table Step | limit: F64 {
-  insert   | 35.0
-  compress | 40.0
-  compare  | 10.0
-  look_up  | 90.0
-  gaps     | 25.0
-  carve    | 3.0
-  list     | 8.0
-  remove   | 38.0
-}
-
-// The time that it takes to sort that many random keys and fill a Map with them. It runs none of
-// the package's code.
-fn yardstick(count: Size) -> Duration {
-  var rng = random.new(1), map = Map<U128, Text>()
-  keys = List.filled_by(count, _ => U128 { high: rng.next(), low: rng.next() })
-  start = Clock.monotonic()
-  for index, key in keys.sorted() { map[key] = "hop {index}" }
-  if map.size != count { panic("the keys all differ") }
-  Clock.monotonic() - start
-}
-
-type Stopwatch { yardstick: Duration, start: MonotonicTime, too_slow: List<Step> = [] }
-
-fn Stopwatch.lap(edit self, step: Step, detail: Str) {
-  time = Clock.monotonic() - @start
-  yardsticks = time.float_seconds() / @yardstick.float_seconds()
-  Console.print(
-    "  {step.name} {detail}: {time.ms()} ms, {yardsticks.to_fixed(2)} of {step.limit} yardsticks"
-  )
-  if yardsticks > step.limit { @too_slow.push(step) }
-  @start = Clock.monotonic()
-}
+import ./timing { Step, Stopwatch, Workload }
 
 // Returns the steps that were over their limits.
 fn run(workload: Workload, count: Size) -> List<Step> {
@@ -70,16 +10,8 @@ fn run(workload: Workload, count: Size) -> List<Step> {
   for index in 0..count { entries.push(workload.entry(index, edit rng)) }
 
   Console.print(workload.name)
-  var watch = Stopwatch { yardstick: yardstick(count), start: Clock.monotonic() }
-  var table = Table<Text>.new(workload.width)
-  if workload.width == 128 { table.insert(Prefix.everything(128), "hop 0") }
-  if workload is :all_different {
-    for zeros in 0..128 {
-      table.insert(Prefix.parse("{"0".repeat(zeros)}1".pad_end(128, '*')), "step {zeros}")
-    }
-  }
-
-  for entry in entries { table.insert(entry.prefix, entry.value) }
+  var watch = Stopwatch.new(count)
+  var table = workload.table(entries)
   watch.lap(:insert, "{count}")
 
   var compressed = table.compressed()
@@ -108,7 +40,7 @@ fn run(workload: Workload, count: Size) -> List<Step> {
   lowest = holes.map(hole => hole.first()).min_by(address => address.number)
   if table.first_difference(compressed) != lowest { panic("the lowest hole wasn't found") }
 
-  watch.start = Clock.monotonic()
+  watch.restart()
   for entry in listed { table.remove(entry.prefix) }
   if table.size != 0 { panic("an entry wasn't listed, or wasn't removed") }
   watch.lap(:remove, "{listed.size}")
@@ -116,35 +48,4 @@ fn run(workload: Workload, count: Size) -> List<Step> {
   watch.too_slow
 }
 
-// A busy machine can hold up any step once, so only one that's slow in every run counts.
-const max_runs = 4
-
-// A smaller table is done too soon to judge its times.
-const min_timed_count = 100_000
-
-fn check(workload: Workload, count: Size) {
-  var too_slow = run(workload, count)
-  if count < min_timed_count { return }
-
-  for _ in 1..max_runs {
-    if too_slow.is_empty() { return }
-    again = run(workload, count)
-    too_slow.retain(step => again.has(step))
-  }
-
-  if too_slow.is_empty() { return }
-  Console.print("Too slow on {count} {workload.name}: {too_slow}")
-  panic("a step was over its limit in every run")
-}
-
-fn main() {
-  counts: List<Size> = match Env.args() {
-    [] => [100_000, 1_000_000]
-    [text] => [Size.of(text.to_int() else -1) else panic("the argument is a number of entries")]
-    else => panic("there's at most one argument")
-  }
-
-  for count in counts {
-    for workload in Workload.all { check(workload, count) }
-  }
-}
+fn main() { timing.check_all(run) }
