@@ -52,6 +52,12 @@ pub table Step | limit: F64 {
   carve        | 3.0
   list         | 8.0
   remove       | 38.0
+  changes      | 22.0
+  changes_in   | 2.0
+  plan         | 55.0
+  apply        | 150.0
+  undo         | 5.0
+  apply_few    | 15.0
 }
 
 // The time that it takes to sort that many random keys and fill a Map with them. It runs none of
