@@ -2,6 +2,7 @@
 // edge, so a walk spends nothing on the levels that the trie skips.
 
 import u128 { U128 }
+import ./blocks { Block }
 import ./trie { Node, Trie }
 
 pub type Stretch<V: Owned + Copy> {
@@ -13,16 +14,27 @@ pub type Stretch<V: Owned + Copy> {
   pub readonly inherited: read V?,
 }
   claim @first <= @last
-  claim if @top is some(node) {
-    @first < @last and @first <= node.block.last and node.block.first <= @last
-  }
+  claim if @top is some(node) { @first <= edge_of(node.block, @first, @last) < @last }
 
 pub spec fn Stretch.answer(self, address: U128) -> V? {
   if @top is some(node) { Trie.node(node).answer(address) else @inherited } else { @inherited }
 }
 
+// Whether the stretch has these ends, and the other's answers between them.
+pub spec fn Stretch.is_part_of(self, whole: Stretch<V>, first: U128, last: U128) -> Bool {
+  @first == first and @last == last and every address: U128 {
+    if first <= address <= last { identical(@answer(address), whole.answer(address)) }
+  }
+}
+
 internal fn Stretch.of(root: Trie<V>, first: U128, last: U128, inherited: read V?) -> Stretch<V> {
   proved require first <= last
+  claim result.first == first and result.last == last
+  claim every address: U128 {
+    if first <= address <= last {
+      identical(result.answer(address), root.answer(address) else inherited)
+    }
+  }
 
   :node(node) = root else return Stretch { first, last, top: none, inherited }
   Stretch.under(node, first, last, inherited)
@@ -30,6 +42,14 @@ internal fn Stretch.of(root: Trie<V>, first: U128, last: U128, inherited: read V
 
 fn Stretch.under(node: Node<V>, first: U128, last: U128, inherited: read V?) -> Stretch<V> {
   proved require first <= last
+  claim result.first == first and result.last == last
+  claim every address: U128 {
+    if first <= address <= last {
+      identical(result.answer(address), Trie.node(node).answer(address) else inherited)
+    }
+  }
+
+  claim terminates
 
   block = node.block
   if last < block.first or block.last < first {
@@ -51,14 +71,27 @@ fn Stretch.under(node: Node<V>, first: U128, last: U128, inherited: read V?) -> 
 
 // Returns an address to cut the range after, or none if all of it has the inherited answer.
 pub fn Stretch.edge(self) -> U128? {
-  block = (try @top).block
-  if @first < block.first { return block.first.wrapping_sub(U128 { low: 1 }) }
-  if block.last < @last { block.last } else { block.lower().last }
+  claim if result is some(edge) {
+    @first <= edge < @last
+  } else {
+    every address: U128 { identical(@answer(address), @inherited) }
+  }
+
+  edge_of((try @top).block, @first, @last)
+}
+
+// A range that sticks out of the block is cut where it does, and any other at the block's middle.
+fn edge_of(block: Block, first: U128, last: U128) -> U128 {
+  if first < block.first { return block.first.wrapping_sub(U128 { low: 1 }) }
+  if block.last < last { block.last } else { block.lower().last }
 }
 
 // Returns the range up to and including `edge`, and the rest of it.
 internal fn Stretch.cut(self, edge: U128) -> (Stretch<V>, Stretch<V>) {
   proved require @first <= edge < @last
+  claim result.0.is_part_of(self, @first, edge)
+  claim result.1.is_part_of(self, result.1.first, @last)
+    and result.1.first.value() == edge.value() + 1
 
   (@part(@first, edge), @part(edge.wrapping_add(U128 { low: 1 }), @last))
 }
