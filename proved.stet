@@ -1,7 +1,7 @@
 // Harms that must never happen, stated through the calls that a user makes and not through the
 // package's own definitions. This file is only here for its proofs, and users can't import it.
 
-import ./prefixes { Address, Prefix, Table, from_range, holds }
+import ./prefixes { Address, Prefix, Step, Table, from_range, holds, undo_steps }
 
 // A lookup never passes over a longer match, nor finds what nobody stored. It gives the answer that
 // a user would get by trying each length in turn, longest first.
@@ -78,4 +78,28 @@ pub fn inserting_hijacks(
   before = table.longest_match(address)
   table.insert(prefix, value)
   table.longest_match(address) != before
+}
+
+// Undoing never fails, and leaves no trace of the steps, whoever made them.
+pub fn undoing_leaves_a_trace(table: Table<Text>, steps: [Step<Text>], prefix: Prefix) -> Bool {
+  require prefix.width == table.width
+  claim succeeds and not result
+
+  var live = copy table
+  live.apply(steps) catch _ { return live.get(prefix) != table.get(prefix) }
+  back = undo_steps(steps)
+  proof live.is_retraced(table, steps, back)
+  live.apply(back)
+  live.get(prefix) != table.get(prefix)
+}
+
+// A review never hides a change, nor reports one that a lookup wouldn't show.
+pub fn review_misleads(table: Table<Text>, target: Table<Text>, address: Address) -> Bool {
+  require target.width == table.width, address.width == table.width
+  claim succeeds and not result
+
+  (before, after) = (table.lookup(address), target.lookup(address))
+  runs = table.changes_to(target)
+  run = runs.first_where(each => each.contains(address)) else return before != after
+  before == after or run.before != before or run.after != after
 }
