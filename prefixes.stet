@@ -3,7 +3,7 @@
 
 pub module
 
-part notation, plans, runs, steps, table
+part notation, plans, runs, safety, steps, table
 
 import addr
 import u128 { U128 }

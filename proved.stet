@@ -103,3 +103,37 @@ pub fn review_misleads(table: Table<Text>, target: Table<Text>, address: Address
   run = runs.first_where(each => each.contains(address)) else return before != after
   before == after or run.before != before or run.after != after
 }
+
+// However far a rollout has got, no address is sent where neither table sends it, none goes back to
+// its old answer, and the table is within the plan's peak.
+pub fn rollout_misroutes(
+  table: Table<Text>,
+  target: Table<Text>,
+  sooner: Size,
+  later: Size,
+  address: Address,
+) -> Bool {
+  require target.width == table.width, address.width == table.width, sooner <= later
+  claim succeeds and not result
+
+  plan = table.plan_to(target)
+  if later > plan.steps.size { return false }
+  var first = copy table, second = copy table
+  first.apply(plan.steps[..sooner])
+  second.apply(plan.steps[..later])
+
+  (before, after) = (table.lookup(address), target.lookup(address))
+  first.size > plan.peak
+    or first.lookup(address) != before and first.lookup(address) != after
+    or first.lookup(address) == after and second.lookup(address) != after
+}
+
+// A plan always fits its own table, and leaves no entry wrong or missing, and none to spare.
+pub fn rollout_falls_short(table: Table<Text>, target: Table<Text>, prefix: Prefix) -> Bool {
+  require target.width == table.width, prefix.width == table.width
+  claim succeeds and not result
+
+  var live = copy table
+  live.apply(table.plan_to(target).steps)
+  live.get(prefix) != target.get(prefix)
+}

@@ -63,6 +63,11 @@ pub spec fn Trie.innermost(self, block: Block) -> Block? {
   node.lower.innermost(block) else node.upper.innermost(block) else node.value.map(_ => node.block)
 }
 
+pub proof fn Trie.covering_is_answer(self, single: Block) {
+  require single.is_single()
+  claim identical(@covering(single), @answer(single.first))
+}
+
 pub spec fn Trie.agrees_in(self, region: Block, other: Trie<V>) -> Bool {
   every address: U128 {
     if region.contains(address) { identical(@answer(address), other.answer(address)) }

@@ -1,0 +1,225 @@
+// The proofs that steps in a plan's order fit, end at the target, and never misroute an address.
+
+part of prefixes
+
+// Where the prefix's step is, or the number of steps if it has none.
+spec fn position_of<V: Owned + Copy>(steps: [Step<V>], prefix: Prefix) -> Int {
+  claim 0 <= result <= steps.size
+  claim result == steps.size or steps[result].prefix() == prefix
+  claim every i in 0..result { steps[i].prefix() != prefix }
+
+  steps.find_where(step => step.prefix() == prefix) else steps.size
+}
+
+// Partway through a plan, a prefix has its new entry if its step is done, and otherwise its old
+// one.
+proof fn Table.stored_partway<V: Owned + Copy + Equal>(
+  self,
+  target: Table<V>,
+  steps: [Step<V>],
+  count: Int,
+  prefix: Prefix,
+) {
+  require every step in steps { identical(step.after(), target.stored(step.prefix())) }
+  require 0 <= count <= steps.size
+  decreases count
+  claim identical(
+    @stored_after(steps[..count], prefix),
+    if position_of(steps, prefix) < count { target.stored(prefix) } else { @stored(prefix) },
+  )
+
+  if count > 0 { @stored_partway(target, steps, count - 1, prefix) }
+}
+
+proof fn Table.plan_arrives<V: Owned + Copy + Equal>(self, target: Table<V>, steps: [Step<V>]) {
+  require target.width == @width, @has_differences(target, steps), is_in_plan_order(steps)
+  claim have_width(steps, @width) and @is_fitted_by(steps) and target.is_result_of(self, steps)
+
+  prove every i in 0..steps.size {
+    @stored_after(steps[..i], steps[i].prefix()) == steps[i].before()
+  } by {
+    prove position_of(steps, steps[i].prefix()) == i
+    @stored_partway(target, steps, i, steps[i].prefix())
+  }
+
+  prove every prefix: Prefix {
+    identical(target.stored(prefix), @stored_after(steps, prefix))
+  } by {
+    @stored_partway(target, steps, steps.size, prefix)
+  }
+}
+
+proof fn Table.peaks_before_removals(self, additions: [Step<V>], steps: [Step<V>]) {
+  require additions.is_prefix_of(steps), every step in additions { step is not :remove(_, _) }
+  require every i in additions.size..steps.size { steps[i] is :remove(_, _) }
+  claim @has_peak(steps, @size + growth(additions))
+
+  prove every count in 0..=steps.size { growth(steps[..count]) <= growth(additions) } by {
+    if count <= additions.size {
+      prove growth(additions[count..]) >= 0
+    } else {
+      prove growth(steps[additions.size..count]) <= 0
+    }
+  }
+
+  prove growth(steps[..additions.size]) == growth(additions)
+}
+
+// The longest prefix that matches the address and has an entry.
+spec fn Table.deciding(self, address: Address) -> Prefix? {
+  claim if result is some(found) {
+    found.contains(address)
+      and @stored(found) is not none
+      and identical(@stored(found), @answer(address))
+  } else {
+    @answer(address) is none
+  } by {
+    @trie.covering_is_answer(Block.around(address.number, 0))
+  }
+
+  claim every prefix: Prefix {
+    if prefix.contains(address) and @stored(prefix) is not none {
+      result is some(found) and prefix.covers(found)
+    }
+  }
+
+  if address.width != @width { return none }
+  Prefix { width: @width, block: try @trie.innermost(Block.around(address.number, 0)) }
+}
+
+// The longest prefix that matches the address and has an entry in either table.
+spec fn Table.deciding_with(self, target: Table<V>, address: Address) -> Prefix? {
+  claim if result is some(found) {
+    found.contains(address) and (@stored(found) is not none or target.stored(found) is not none)
+  }
+
+  claim every prefix: Prefix {
+    if prefix.contains(address)
+        and (@stored(prefix) is not none or target.stored(prefix) is not none) {
+      result is some(found) and prefix.covers(found)
+    }
+  }
+
+  before = @deciding(address) else return target.deciding(address)
+  after = target.deciding(address) else return before
+  proof blocks.nested_or_apart(before.block, after.block)
+  if before.covers(after) { after } else { before }
+}
+
+// For claims: the number of steps for which the address keeps its old answer.
+pub spec fn Table.turning_point(self, target: Table<V>, steps: [Step<V>], address: Address) -> Int {
+  if @deciding_with(target, address) is some(prefix) { position_of(steps, prefix) } else { 0 }
+}
+
+// Two tables agree on an address if they have the same entries for the prefixes that match it, or
+// the same entry for the longest of those.
+proof fn Table.same_answer(self, other: Table<V>, address: Address, longest: Prefix) {
+  require longest.contains(address)
+  require every prefix: Prefix {
+    if prefix.contains(address)
+        and (@stored(prefix) is not none or other.stored(prefix) is not none) {
+      prefix.covers(longest)
+    }
+  }
+
+  require identical(@stored(longest), other.stored(longest))
+  require @stored(longest) is not none or every prefix: Prefix {
+    if prefix.contains(address) { identical(@stored(prefix), other.stored(prefix)) }
+  }
+
+  claim identical(@answer(address), other.answer(address))
+
+  prove @deciding(address) == other.deciding(address)
+}
+
+proof fn Table.turns_once<V: Owned + Copy + Equal>(
+  self,
+  target: Table<V>,
+  steps: [Step<V>],
+  count: Int,
+  live: Table<V>,
+  address: Address,
+) {
+  require @has_differences(target, steps), is_in_plan_order(steps)
+  require 0 <= count <= steps.size, live.is_result_of(self, steps[..count])
+  claim identical(
+    live.answer(address),
+    if count <= @turning_point(target, steps, address) {
+      @answer(address)
+    } else {
+      target.answer(address)
+    },
+  )
+
+  prove every prefix: Prefix {
+    identical(
+      live.stored(prefix),
+      if position_of(steps, prefix) < count { target.stored(prefix) } else { @stored(prefix) },
+    )
+  } by {
+    @stored_partway(target, steps, count, prefix)
+  }
+
+  if @deciding_with(target, address) is some(longest) {
+    turn = position_of(steps, longest)
+    if count <= turn {
+      // If the longest prefix is still to be added, then none of the others has had its step.
+      prove every prefix: Prefix {
+        if @stored(longest) is none and prefix.contains(address) {
+          position_of(steps, prefix) >= turn
+        }
+      } by {
+        prove turn < steps.size and steps[turn] is :add(_, _)
+        if position_of(steps, prefix) < turn {
+          prove steps[position_of(steps, prefix)].comes_before(steps[turn])
+          prove prefix.covers(longest)
+        }
+      }
+
+      live.same_answer(self, address, longest)
+    } else {
+      // If it has been removed, then all of the others have had theirs.
+      prove every prefix: Prefix {
+        if target.stored(longest) is none and prefix.contains(address) {
+          identical(live.stored(prefix), target.stored(prefix))
+        }
+      } by {
+        prove steps[turn] is :remove(_, _)
+        if turn < position_of(steps, prefix) < steps.size {
+          prove steps[turn].comes_before(steps[position_of(steps, prefix)])
+          prove prefix.covers(longest)
+        }
+      }
+
+      live.same_answer(target, address, longest)
+    }
+  } else {
+    prove live.deciding(address) is none
+      and @deciding(address) is none
+      and target.deciding(address) is none
+  }
+}
+
+proof fn Table.plan_is_safe<V: Owned + Copy + Equal>(self, target: Table<V>, steps: [Step<V>]) {
+  require @has_differences(target, steps), is_in_plan_order(steps)
+  claim @is_safe(target, steps)
+
+  prove every count in 0..=steps.size {
+    every live: Table<V> {
+      every address: Address {
+        if live.is_result_of(self, steps[..count]) {
+          identical(
+            live.answer(address),
+            if count <= @turning_point(target, steps, address) {
+              @answer(address)
+            } else {
+              target.answer(address)
+            },
+          )
+        }
+      }
+    }
+  } by {
+    @turns_once(target, steps, count, live, address)
+  }
+}
