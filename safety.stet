@@ -53,16 +53,6 @@ proof fn Table.peaks_before_removals(self, additions: [Step<V>], steps: [Step<V>
   require additions.is_prefix_of(steps), every step in additions { step is not :remove(_, _) }
   require every i in additions.size..steps.size { steps[i] is :remove(_, _) }
   claim @has_peak(steps, @size + growth(additions))
-
-  prove every count in 0..=steps.size { growth(steps[..count]) <= growth(additions) } by {
-    if count <= additions.size {
-      prove growth(additions[count..]) >= 0
-    } else {
-      prove growth(steps[additions.size..count]) <= 0
-    }
-  }
-
-  prove growth(steps[..additions.size]) == growth(additions)
 }
 
 // The longest prefix that matches the address and has an entry.
@@ -172,7 +162,6 @@ proof fn Table.turns_once<V: Owned + Copy + Equal>(
         prove turn < steps.size and steps[turn] is :add(_, _)
         if position_of(steps, prefix) < turn {
           prove steps[position_of(steps, prefix)].comes_before(steps[turn])
-          prove prefix.covers(longest)
         }
       }
 
@@ -187,7 +176,6 @@ proof fn Table.turns_once<V: Owned + Copy + Equal>(
         prove steps[turn] is :remove(_, _)
         if turn < position_of(steps, prefix) < steps.size {
           prove steps[turn].comes_before(steps[position_of(steps, prefix)])
-          prove prefix.covers(longest)
         }
       }
 
