@@ -19,7 +19,7 @@ fn main() {
   for entry in routes.compressed().entries() { Console.print("{entry.prefix} {entry.value}") }
 }
 ```
-demo/main.stet is a longer program, which also carves, compares and lists gaps.
+demo/main.stet is a longer program, which also carves, compares, lists gaps and rolls a change out.
 
 ## Addresses and prefixes
 Each has a width, from 1 to 128 bits. `parse` reads IP notation (`10.1.2.3`, `2001:db8::/32`) and bit
@@ -59,6 +59,66 @@ comparing half a second or less. test/large.stet measures that.
 The gaps can far outnumber the entries. There are 11 million around 100,000 scattered IPv6 hosts, and
 listing them takes 800 MB. `gaps_in` lists a part at a time.
 
+## Reviewing a change and rolling it out
+A router takes a new table one entry at a time, while it carries traffic. A plan orders those steps so
+that each address goes straight from its old answer to its new one.
+
+```stet
+import net/prefixes { Prefix, Step, Table, undo_steps }
+
+// Stands in for your router, and says whether it took the step.
+fn send(step: Step<Text>) -> Bool {
+  Console.print("{step.prefix()}: {step.before() else "-"} -> {step.after() else "-"}")
+  true
+}
+
+fn main() {
+  var live = Table<Text>.new(32), target = Table<Text>.new(32)
+  live.insert(Prefix.parse("10.0.0.0/8"), "east")
+  target.insert(Prefix.parse("10.0.0.0/8"), "west")
+  target.insert(Prefix.parse("10.0.0.0/10"), "east")
+
+  // 10.64.0.0 to 10.255.255.255: east -> west
+  for run in live.changes_to(target) {
+    Console.print("{run.first} to {run.last}: {run.before else "-"} -> {run.after else "-"}")
+  }
+
+  // The /10 is added before the /8 changes, so the router needs room for 2 entries.
+  plan = live.plan_to(target)
+  Console.print("room for {plan.peak}")
+  for done, step in plan.steps {
+    if not send(step) {
+      for back in undo_steps(plan.steps[..done]) {
+        if not send(back) { return }
+        live.apply([back])
+      }
+
+      return
+    }
+
+    live.apply([step])
+  }
+}
+```
+
+| Call | What it does |
+|-|-|
+| `changes_to(target)`, `changes_in(prefix, target)` | List the `Run`s of addresses whose answer changes, lowest first. Each has `first`, `last`, `before` and `after`, where an answer of none means uncovered. |
+| `plan_to(target)` | Returns the `steps` to the target's entries in a safe order, and their `peak`, which is the most entries held at any point. |
+| `apply(steps)` | Takes all the steps in order, or none. If one doesn't fit, it fails with a `Misfit`, which has that step's `prefix` and its `position`, counted from 0. It doesn't judge safety. |
+| `undo_steps(done)` | Returns the steps that go back through the same tables, in reverse. |
+
+A `Step` is `:add(prefix, value)`, `:change(prefix, before, after)` or `:remove(prefix, value)`, and you
+can make your own. An add fits only if its prefix has no entry, and the others only if the entry has the
+stated old value.
+
+Runs are as long as possible, and needn't be prefixes. They borrow their answers from the two tables, so
+copy any that you'll need once a table has changed. Values need `==`, except to undo. Keep NaN out of a
+rollout, since it always counts as changed, and a step that expects it never fits.
+
+With a million entries in each table, listing the runs takes about a second, and planning two. Applying
+a million steps takes one to three, and a few steps cost about twice as much as a few inserts.
+
 ## What's proved
 - A prefix of length n holds exactly the addresses of its width that share its first n bits.
   `containing` gives the length that was asked for, `first` and `last` are the lowest and highest
@@ -76,12 +136,22 @@ listing them takes 800 MB. `gaps_in` lists a part at a time.
   don't overlap. No list of prefixes with those addresses is shorter.
 - Inserting or removing an entry leaves the others alone. `entries` lists each one once, in order of
   first address, with a prefix before those inside it.
-- A table's calls, `subtract` and `from_range` fail only if the widths differ or the range runs
-  backward, and then they always do. A `BackwardRange` holds the two ends as they were given.
+- The runs hold exactly the addresses whose answer changes, within the prefix if one is given, and each
+  has their true answers. They ascend, none is empty, and two that touch differ in an answer.
+- A plan has one step for each prefix whose entry differs, and no other. Its steps fit the old table,
+  and leave exactly the new entries.
+- After every step of a plan, each address has its old answer or its new one, and once it has the new
+  one it keeps it. The table holds `peak` entries at some point, and never more.
+- Applying takes every step in order, or leaves the table as it was. A `Misfit` names the first step
+  that doesn't fit.
+- The steps that undo others fit the table that those left, and go back through the same entries.
+- A table's calls, `subtract`, `from_range` and `undo_steps` fail only if the widths differ, the range
+  runs backward or a step doesn't fit, and then they always do. A `BackwardRange` holds the two ends as
+  they were given.
 
 The proofs cover every width, and the calls that return, so they don't rule out a panic. They're
-checked with Text or Int as the type of the values, and rely on what std says of `U128`, `List` and
-`Set`. The one about the same entries also supposes that merging two sets of values returns, which
+checked with Text or Int as the type of the values, and rely on what std says of `U128`, `List`, `Map`
+and `Set`. The one about the same entries also supposes that merging two sets of values returns, which
 `stet prove` lists under Assumed, as `try_merge`. proved.stet states some of the rules again, through
 the calls that a user makes.
 
@@ -90,19 +160,22 @@ do that for `compressed` if the value is an optional, or a tuple that holds one.
 
 ## What's only tested
 - Parsing, printing, and converting to and from std's `addr`.
+- That the same answers always give the same runs, and the same entries the same plan.
+- Which of a step's values `before()` and `after()` return. The claims about steps rely on those.
 - The failures' messages, and which width a `WrongWidth` calls the expected one.
 - That a program which imports the package can be released, with nothing of the package's to prove
   (test/importer.sh).
 - That no call copies a broad entry's value for each of the entries under it (test/memory.stet).
   Nothing else about memory is checked.
 - Speed. test/large.stet times `insert`, `remove`, `lookup`, `entries`, `carve`, `gaps`, `compressed`
-  and `first_difference` on 100,000 and a million entries. It fails if one gets about four times slower
-  than it is on its slowest workload, compared with a job of std's that's timed in the same run. The
-  other calls aren't timed.
+  and `first_difference` on 100,000 and a million entries, and test/rollout.stet times the runs,
+  `plan_to`, `apply` and `undo_steps`. They fail if a call gets about four to six times slower than it
+  is on its slowest workload, compared with a job of std's that's timed in the same run. The other
+  calls aren't timed.
 
 The table's tests also compare it with a slow model that shares none of its code (tests/model.tests).
 
 ## What's checked at run time
-Recursion goes down at most once for each bit, but the stack's depth isn't proved. Nor are a few
+Recursion goes down at most a few times for each bit, but the stack's depth isn't proved. Nor are a few
 conversions, counts and indexes, or four `panic`s in notation.stet, which say that a length or a number
 fits its width.

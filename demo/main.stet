@@ -1,5 +1,5 @@
 // A program that uses the package. It tidies a small routing table, takes a block out of service,
-// and looks for room to put it elsewhere.
+// looks for room to put it elsewhere, and then reviews the change and rolls it out.
 
 import prefixes { Address, Prefix, Table, from_range }
 
@@ -27,4 +27,17 @@ fn main() {
   if routes.first_difference(tidy) is some(address) { Console.print("First change: {address}") }
 
   Console.print("Free in 10.0.0.0/20: {tidy.gaps_in(Prefix.parse("10.0.0.0/20"))}")
+
+  for run in routes.changes_to(tidy) {
+    Console.print(
+      "{run.first} to {run.last}: {run.before else "nowhere"} -> {run.after else "nowhere"}"
+    )
+  }
+
+  plan = routes.plan_to(tidy)
+  Console.print("Rollout, with a peak of {plan.peak} entries:")
+  for step in plan.steps {
+    routes.apply([step])
+    Console.print("  {step}")
+  }
 }
