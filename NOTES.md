@@ -29,6 +29,10 @@ None.
 15. A plan has one step for each prefix whose entry differs, and no other. The same entries always
     give the same plan.
 16. Steps are applied all together or not at all.
+17. When a plan makes its first add or change, no removal is left that it could have made in that
+    step's place without breaking rule 12.
+18. A plan's peak is the most entries that it really holds, including the start and the end. That's
+    never more than the old entries plus the adds.
 
 ## Other rules
 - "Fewest" is among tables without reject entries: every entry has a value, and none covers an
@@ -41,8 +45,8 @@ None.
   nothing.
 - Two tables disagree on an address that only one of them covers.
 - Carving doesn't compress. A piece of a split entry is kept even if longer prefixes hide all of it.
-- A plan makes all its adds and changes before any removal. So its peak is the old entries plus the
-  adds, though another safe order may have a lower one.
+- A plan's first removals go in the order of `entries`, so a prefix is tried before those inside it.
+  Those that have to wait come after all the adds and changes, even if they could have gone between.
 - Applying checks every step's width first, so `WrongWidth` wins over an earlier step that doesn't fit.
 - Undoing steps of mixed widths fails with `WrongWidth`, and expects the first step's width.
 - A user's step that changes a value to the same value fits, if the entry has that value.
