@@ -6,11 +6,11 @@ part of prefixes
 pub data Plan<V: Owned + Copy> { steps: List<Step<V>>, peak: Size }
 
 // Returns the steps that turn this table's entries into the target's. Each address goes straight
-// from its old answer to its new one.
+// from its old answer to its new one. It begins with removals, until none is left that it can make.
 //
-// Of the prefixes that match an address in either table, the longest has to hide the others while
-// they change. So one that stays takes its step before the shorter ones do, and one that goes is
-// removed after them.
+// After that, of the prefixes that match an address in either table, the longest has to hide the
+// others while they change. So one that stays takes its step before the shorter ones do, and one
+// that goes is removed after them.
 pub fn Table.plan_to<V: Owned + Copy + Equal>(self, target: Table<V>) -> Plan<V> fails WrongWidth {
   claim fails == (target.width != @width)
   claim if succeeds {
@@ -29,11 +29,13 @@ pub fn Table.plan_to<V: Owned + Copy + Equal>(self, target: Table<V>) -> Plan<V>
   claim if succeeds { @has_peak(result.steps, result.peak) }
 
   check_width(@width, target.width)
-  var steps = List<Step<V>>(), peak = @size
+  var steps = List<Step<V>>(), late = List<Step<V>>()
+  list_removals(edit steps, edit late, @trie, target, none)
+  var size = @size - steps.size
 
   wanted = target.entries()
   for at, entry in reverse wanted {
-    invariant is_in_plan_order(steps) and peak == @size + growth(steps)
+    invariant is_in_plan_order(steps) and size == @size + growth(steps)
     invariant every step in steps {
       @is_difference(target, step)
         and step is not :remove(_, _)
@@ -46,29 +48,12 @@ pub fn Table.plan_to<V: Owned + Copy + Equal>(self, target: Table<V>) -> Plan<V>
       if before != entry.value { steps.push(:change(entry.prefix, before, entry.value)) }
     } else {
       steps.push(:add(entry.prefix, entry.value))
-      peak += 1
+      size += 1
     }
   }
 
-  spec additions = steps
-  held = @entries()
-  for at, entry in held {
-    invariant is_in_plan_order(steps) and additions.is_prefix_of(steps)
-    invariant every i in additions.size..steps.size {
-      steps[i] is :remove(_, _)
-        and @is_difference(target, steps[i])
-        and every j in at..held.size { steps[i].prefix().block.precedes(held[j].prefix.block) }
-    }
-
-    invariant every i in 0..at {
-      target.stored(held[i].prefix) is not none or has_step(steps, held[i].prefix)
-    }
-
-    if target.get(entry.prefix) is none { steps.push(:remove(entry.prefix, entry.value)) }
-  }
-
-  proof @peaks_before_removals(additions, steps)
-  Plan { steps, peak }
+  steps.append(late)
+  Plan { steps, peak: max(@size, size) }
 }
 
 // For claims: whether there's a step for each prefix whose entry differs, and for no other.

@@ -3,7 +3,7 @@
 
 pub module
 
-part notation, plans, runs, safety, steps, table
+part notation, plans, removals, runs, safety, steps, table
 
 import addr
 import u128 { U128 }
@@ -12,7 +12,7 @@ import ./carving
 import ./compression
 import ./covers
 import ./stretches { Stretch }
-import ./trie { Trie }
+import ./trie { Node, Trie }
 import ./views { View }
 
 // The number of bits in an address, such as 32 for IPv4 or 128 for IPv6.

@@ -96,7 +96,8 @@ internal fn Stretch.cut(self, edge: U128) -> (Stretch<V>, Stretch<V>) {
   (@part(@first, edge), @part(edge.wrapping_add(U128 { low: 1 }), @last))
 }
 
-fn Stretch.part(self, first: U128, last: U128) -> Stretch<V> {
+// The stretch for some of this one's addresses.
+internal fn Stretch.part(self, first: U128, last: U128) -> Stretch<V> {
   proved require first <= last
 
   node = @top else return Stretch { first, last, top: none, inherited: @inherited }

@@ -31,6 +31,24 @@ fn check_rollout(window: Window, from: Model, to: Model) {
 
   expect table.entries() == target.entries()
   expect plan.peak == peak
+  expect peak <= from.size + to.keys().count(bits => not from.has(bits))
+  check_removals_come_first(window, from, to, plan.steps)
+}
+
+// Tries each removal that's left in the place of the first add or change.
+fn check_removals_come_first(window: Window, from: Model, to: Model, steps: [Step<Color>]) {
+  count = steps.find_where(step => step is not :remove(_, _)) else return
+  var live = copy from
+  live.retain((bits, _) => not steps[..count].any(step => step.prefix() == window.prefix(bits)))
+
+  for bits in live.keys().filter(bits => not to.has(bits)) {
+    var next = copy live
+    _ = next.swap_remove(bits)
+    expect all_addresses().any(address => {
+      answer(next, address) != answer(live, address)
+        and answer(next, address) != answer(to, address)
+    })
+  }
 }
 
 test "a plan never misroutes, ends at the target, and can be undone" (edits: List<Edit>) {
@@ -47,6 +65,17 @@ test "200 tables of 40 routes are safely replaced with their compressed forms" {
   compressed = window.table(from).compressed().entries()
   to = Map.of(compressed, entry => (entry.prefix.bits().replace("*", ""), entry.value))
   check_rollout(window, from, to)
+}
+
+test "300 pairs of unrelated tables, from sparse to full, are planned with removals first" {
+  var rng = random.new(each(0..300))
+  var rows = all_prefixes(), models = List<Model>()
+  for _ in 0..2 {
+    rng.shuffle(edit rows)
+    models.push(Map.of(rows[..rng.below(rows.size + 1)], bits => (bits, Color.all[rng.below(2)])))
+  }
+
+  check_rollout(windows[0], models[0], models[1])
 }
 
 test "each prefix whose entry differs has one step, and no other has any" (edits: List<Edit>) {
@@ -107,6 +136,99 @@ test "the plan finds the only safe order" {
     ],
     peak: 4,
   }
+}
+
+test "routes that move to an unused block take no spare slots" {
+  plan = table_of(32, "10.0.0.0/24 east, 10.0.1.0/24 west")
+    .plan_to(table_of(32, "11.0.0.0/24 east, 11.0.1.0/24 west"))
+  expect plan == Plan {
+    steps: [
+      :remove(Prefix.parse("10.0.0.0/24"), "east"),
+      :remove(Prefix.parse("10.0.1.0/24"), "west"),
+      :add(Prefix.parse("11.0.1.0/24"), "west"),
+      :add(Prefix.parse("11.0.0.0/24"), "east"),
+    ],
+    peak: 2,
+  }
+}
+
+test "redundant routes go first, and the peak includes the start" {
+  plan = table_of(32, "10.0.0.0/8 east, 10.1.0.0/16 east, 10.2.0.0/16 east")
+    .plan_to(table_of(32, "10.0.0.0/8 east, 10.3.0.0/16 west"))
+  expect plan == Plan {
+    steps: [
+      :remove(Prefix.parse("10.1.0.0/16"), "east"),
+      :remove(Prefix.parse("10.2.0.0/16"), "east"),
+      :add(Prefix.parse("10.3.0.0/16"), "west"),
+    ],
+    peak: 3,
+  }
+}
+
+test "an exception that moves is removed first, and can be undone from either step" {
+  (source, destination) = (Prefix.parse("2001:db8::/32"), Prefix.parse("2001:db9::/32"))
+  var table = table_of(128, "::/0 a, 2001:db8::/32 b")
+  plan = table.plan_to(table_of(128, "::/0 a, 2001:db9::/32 b"))
+  expect plan == Plan { steps: [:remove(source, "b"), :add(destination, "b")], peak: 2 }
+
+  table.apply(plan.steps[..1])
+  expect table.entries() == table_of(128, "::/0 a").entries()
+  expect undo_steps(plan.steps[..1]) == [:add(source, "b")]
+  expect undo_steps(plan.steps) == [:remove(destination, "b"), :add(source, "b")]
+}
+
+test "the peak includes the end" {
+  plan = table_of(3, "00* a, 1** b").plan_to(table_of(3, "010 c, 011 d, 1** e"))
+  expect plan.steps.size == 4 and plan.peak == 3
+  expect plan.steps[0] == :remove(Prefix.parse("00*"), "a")
+  expect plan.steps.has(:add(Prefix.parse("010"), "c"))
+  expect plan.steps.has(:add(Prefix.parse("011"), "d"))
+  expect plan.steps.has(:change(Prefix.parse("1**"), "b", "e"))
+}
+
+test "a plan may have no removals, or nothing else" {
+  (lower, upper) = (Prefix.parse("0**"), Prefix.parse("1**"))
+  table = table_of(3, "0** a, 1** b")
+  expect table_of(3, "1** a").plan_to(table)
+    == Plan { steps: [:change(upper, "a", "b"), :add(lower, "a")], peak: 2 }
+  expect table.plan_to(table_of(3, ""))
+    == Plan { steps: [:remove(lower, "a"), :remove(upper, "b")], peak: 2 }
+}
+
+// The prefixes that a plan removes before it adds or changes anything.
+fn first_removals(from: Str, to: Str) -> List<Text> {
+  steps = table_of(3, from).plan_to(table_of(3, to)).steps
+  count = steps.find_where(step => step is not :remove(_, _)) else steps.size
+  steps[..count].map(step => step.prefix().bits())
+}
+
+test "an entry goes first if longer ones hide every address that it would misroute" {
+  expect first_removals("0** a, 00* b, 01* c", "00* b, 01* d") == ["0**"]
+  expect first_removals("0** a, 00* b", "00* c") == ["0**"]
+  expect first_removals("0** a, 00* b", "00* c, 011 a") == []
+}
+
+test "one removal can free another, or hold it back" {
+  expect first_removals("*** a, 0** b, 00* c", "*** a, 1** d") == ["0**", "00*"]
+
+  // Either of 0** and 00* could go first, but without both, 000 and 001 would fall back on c.
+  expect first_removals("*** c, 0** a, 00* a", "*** c, 000 a, 001 b") == ["0**"]
+}
+
+test "a value of none isn't mistaken for uncovered when an entry goes" {
+  var table = Table<Text?>.new(1), target = Table<Text?>.new(1)
+  table.insert(Prefix.parse("0"), none)
+  target.insert(Prefix.parse("*"), none)
+  expect table.plan_to(target).steps
+    == [:add(Prefix.parse("*"), none), :remove(Prefix.parse("0"), none)]
+  expect target.plan_to(table).steps
+    == [:add(Prefix.parse("0"), none), :remove(Prefix.parse("*"), none)]
+
+  // Under a default of none, the entry is redundant.
+  table.insert(Prefix.parse("*"), none)
+  target.insert(Prefix.parse("*"), "a")
+  expect table.plan_to(target).steps
+    == [:remove(Prefix.parse("0"), none), :change(Prefix.parse("*"), none, "a")]
 }
 
 test "a table needs no steps to itself, and has no plan to another width" {
