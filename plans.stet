@@ -30,7 +30,14 @@ pub fn Table.plan_to<V: Owned + Copy + Equal>(self, target: Table<V>) -> Plan<V>
 
   check_width(@width, target.width)
   var steps = List<Step<V>>(), late = List<Step<V>>()
-  list_removals(edit steps, edit late, @trie, target, none)
+  list_removals(
+    edit steps,
+    edit late,
+    @trie,
+    target,
+    target.stretch(Prefix.everything(@width)),
+    none,
+  )
   var size = @size - steps.size
 
   wanted = target.entries()

@@ -4,7 +4,7 @@ part of prefixes
 
 // Lists the removals for a trie's entries that the target lacks, in the order of `entries`.
 // `fallback` is the answer of the entries around the trie, once the early ones among them have
-// gone.
+// gone. `around` has the target's answers, and is narrowed on the way down to save searching it.
 //
 // One pass is enough, since an entry is tried before those inside it. Removing them leaves its
 // fallback alone and only gives it more addresses to decide, so it can't become free to go.
@@ -13,16 +13,18 @@ fn list_removals<V: Owned + Copy + Equal>(
   edit late: List<Step<V>>,
   held: Trie<V>,
   target: Table<V>,
+  around: Stretch<V>,
   fallback: read V?,
 ) {
   :node(node) = held else return
+  wanted = around.part(node.block.first, node.block.last)
   var background = fallback
 
   if node.value is some(value) {
     prefix = Prefix { width: target.width, block: node.block }
     if target.trie.get(node.block) is not none {
       background = value
-    } else if can_go(node, target.trie, fallback) {
+    } else if can_go(node, wanted, fallback) {
       early.push(:remove(prefix, value))
     } else {
       late.push(:remove(prefix, value))
@@ -30,16 +32,15 @@ fn list_removals<V: Owned + Copy + Equal>(
     }
   }
 
-  list_removals(edit early, edit late, node.lower, target, background)
-  list_removals(edit early, edit late, node.upper, target, background)
+  list_removals(edit early, edit late, node.lower, target, wanted, background)
+  list_removals(edit early, edit late, node.upper, target, wanted, background)
 }
 
 // Whether the fallback is the old answer or the new one of each address that the entry decides.
-fn can_go<V: Owned + Copy + Equal>(node: Node<V>, target: Trie<V>, fallback: read V?) -> Bool {
+fn can_go<V: Owned + Copy + Equal>(node: Node<V>, wanted: Stretch<V>, fallback: read V?) -> Bool {
   if node.value == fallback { return true }
 
   (lower, upper) = (node.block.lower(), node.block.upper())
-  wanted = Stretch.of(target, node.block.first, node.block.last, none)
   shows_only(
     wanted.part(lower.first, lower.last),
     Stretch.of(node.lower, lower.first, lower.last, none),

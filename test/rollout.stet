@@ -1,6 +1,6 @@
 // Checks the answers and the speed of a review and a rollout on large tables.
 
-import prefixes { Entry, Table, undo_steps }
+import prefixes { Entry, Prefix, Table, undo_steps }
 import random
 import ./timing { Step, Stopwatch, Workload }
 
@@ -56,7 +56,33 @@ fn run(workload: Workload, count: Size) -> List<Step> {
 
   if live.entries() != target.entries() { panic("the plan didn't end at the target") }
   if runs[0].first != table.first_difference(target) { panic("the first run isn't the lowest") }
+
+  time_removals(workload, table, edit watch)
   watch.too_slow
+}
+
+// Times two plans that have to weigh a removal for most of the entries.
+fn time_removals(workload: Workload, table: Table<Text>, edit watch: Stopwatch) {
+  compressed = table.compressed()
+  watch.restart()
+  plan = table.plan_to(compressed)
+  watch.lap(
+    :plan,
+    "{plan.steps.size} from {table.size} to {compressed.size}, with a peak of {plan.peak}",
+  )
+
+  // Every entry goes, and a chain of them is nested around the lowest addresses. A plan that looked
+  // at all of each one's addresses would be far over the limit.
+  var nested = copy table
+  lowest = Prefix.everything(workload.width).first()
+  for length in 0..workload.width {
+    nested.insert(Prefix.containing(lowest, length) else panic("the length fits"), "level {length}")
+  }
+
+  watch.restart()
+  emptying = nested.plan_to(Table.new(workload.width))
+  watch.lap(:plan, "{emptying.steps.size} to an empty table")
+  if emptying.peak != nested.size { panic("removals took room") }
 }
 
 fn main() { timing.check_all(run) }
