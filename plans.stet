@@ -14,7 +14,9 @@ pub data Plan<V: Owned + Copy> { steps: List<Step<V>>, peak: Size }
 pub fn Table.plan_to<V: Owned + Copy + Equal>(self, target: Table<V>) -> Plan<V> fails WrongWidth {
   claim fails == (target.width != @width)
   claim if succeeds {
-    @has_differences(target, result.steps) and is_in_plan_order(result.steps)
+    @has_differences(target, result.steps)
+      and are_distinct(result.steps)
+      and has_two_stages(result.steps)
   }
 
   claim if succeeds {
@@ -25,8 +27,12 @@ pub fn Table.plan_to<V: Owned + Copy + Equal>(self, target: Table<V>) -> Plan<V>
     @plan_arrives(target, result.steps)
   }
 
-  claim if succeeds { @is_safe(target, result.steps) } by { @plan_is_safe(target, result.steps) }
+  claim if succeeds { @is_safe(target, result.steps) }
+  claim if succeeds { @removes_first(target, result.steps) }
   claim if succeeds { @has_peak(result.steps, result.peak) }
+  claim if succeeds {
+    result.peak <= @size + result.steps.count(step => step is :add(_, _))
+  }
 
   check_width(@width, target.width)
   var steps = List<Step<V>>(), late = List<Step<V>>()
@@ -38,11 +44,39 @@ pub fn Table.plan_to<V: Owned + Copy + Equal>(self, target: Table<V>) -> Plan<V>
     target.stretch(Prefix.everything(@width)),
     none,
   )
-  var size = @size - steps.size
+  additions = @additions_to(target)
+  peak = @size + max(0, additions.count(step => step is :add(_, _)) - steps.size)
 
+  proof {
+    @early_removals_are_a_stage(target)
+    @rest_is_a_stage(target, additions)
+    @peaks_before_removals(steps, additions, late)
+  }
+
+  spec early = steps
+  spec rest = additions + late
+  steps.append(additions)
+  steps.append(late)
+  proof {
+    prove identical(steps[..early.size], early) and identical(steps[early.size..], rest)
+    prove @has_stages(target, steps)
+    @stages_make_plan(target, steps)
+    @plan_is_safe(target, steps)
+    @plan_removes_first(target, steps)
+  }
+
+  Plan { steps, peak }
+}
+
+// Returns the adds and changes, in the opposite order to `entries`.
+fn Table.additions_to<V: Owned + Copy + Equal>(self, target: Table<V>) -> List<Step<V>> {
+  proved require target.width == @width
+  claim @has_additions(target, result)
+
+  var steps = List<Step<V>>()
   wanted = target.entries()
   for at, entry in reverse wanted {
-    invariant is_in_plan_order(steps) and size == @size + growth(steps)
+    invariant is_in_stage_order(steps)
     invariant every step in steps {
       @is_difference(target, step)
         and step is not :remove(_, _)
@@ -51,16 +85,26 @@ pub fn Table.plan_to<V: Owned + Copy + Equal>(self, target: Table<V>) -> Plan<V>
 
     invariant every i in at..wanted.size { @is_dealt_with(target, steps, wanted[i].prefix) }
 
-    if @get(entry.prefix) is some(before) {
+    if @trie.get(entry.prefix.block) is some(before) {
       if before != entry.value { steps.push(:change(entry.prefix, before, entry.value)) }
     } else {
       steps.push(:add(entry.prefix, entry.value))
-      size += 1
     }
   }
 
-  steps.append(late)
-  Plan { steps, peak: max(@size, size) }
+  steps
+}
+
+spec fn Table.has_additions<V: Owned + Copy + Equal>(
+  self,
+  target: Table<V>,
+  steps: [Step<V>],
+) -> Bool {
+  is_in_stage_order(steps)
+    and (every step in steps { @is_difference(target, step) and step is not :remove(_, _) })
+    and every prefix: Prefix {
+      target.stored(prefix) is none or @is_dealt_with(target, steps, prefix)
+    }
 }
 
 // For claims: whether there's a step for each prefix whose entry differs, and for no other.
@@ -96,9 +140,32 @@ spec fn has_step<V: Owned + Copy>(steps: [Step<V>], prefix: Prefix) -> Bool {
   any step in steps { step.prefix() == prefix }
 }
 
-// For claims: whether the adds and changes come first, in the opposite order to `entries`, and then
+// For claims: whether no prefix has two steps.
+pub spec fn are_distinct<V: Owned + Copy>(steps: [Step<V>]) -> Bool {
+  every i in 0..steps.size {
+    every j in 0..i { steps[j].prefix() != steps[i].prefix() }
+  }
+}
+
+// For claims: whether the steps are a stage of removals alone, and then a stage with the rest.
+pub spec fn has_two_stages<V: Owned + Copy>(steps: [Step<V>]) -> Bool {
+  any count in 0..=steps.size { is_split_at(steps, count) }
+}
+
+spec fn is_split_at<V: Owned + Copy>(steps: [Step<V>], count: Int) -> Bool {
+  0 <= count <= steps.size
+    and are_removals(steps[..count])
+    and is_in_stage_order(steps[..count])
+    and is_in_stage_order(steps[count..])
+}
+
+spec fn are_removals<V: Owned + Copy>(steps: [Step<V>]) -> Bool {
+  every step in steps { step is :remove(_, _) }
+}
+
+// Whether the adds and changes come first, in the opposite order to `entries`, and then
 // the removals, in the same order as `entries`.
-pub spec fn is_in_plan_order<V: Owned + Copy>(steps: [Step<V>]) -> Bool {
+spec fn is_in_stage_order<V: Owned + Copy>(steps: [Step<V>]) -> Bool {
   every i in 0..steps.size {
     every j in 0..i { steps[j].comes_before(steps[i]) }
   }
@@ -114,7 +181,11 @@ spec fn Step.comes_before(self, later: Step<V>) -> Bool {
 
 // For claims: whether each address keeps its old answer for some of the steps, and has its new one
 // from then on.
-pub spec fn Table.is_safe(self, target: Table<V>, steps: [Step<V>]) -> Bool {
+pub spec fn Table.is_safe<V: Owned + Copy + Equal>(
+  self,
+  target: Table<V>,
+  steps: [Step<V>],
+) -> Bool {
   every count in 0..=steps.size {
     every live: Table<V> {
       every address: Address {
@@ -131,6 +202,42 @@ pub spec fn Table.is_safe(self, target: Table<V>, steps: [Step<V>]) -> Bool {
       }
     }
   }
+}
+
+// For claims: whether each removal that's left at the first add or change would, in that step's
+// place, give some address an answer that's neither its old one nor its new one.
+pub spec fn Table.removes_first<V: Owned + Copy + Equal>(
+  self,
+  target: Table<V>,
+  steps: [Step<V>],
+) -> Bool {
+  count = first_addition(steps)
+  every later in count..steps.size {
+    every live: Table<V> {
+      if steps[later] is :remove(_, _)
+          and live.is_result_of(self, steps[..count] + [steps[later]]) {
+        any address: Address { live.misroutes(self, target, address) }
+      }
+    }
+  }
+}
+
+// Where the first add or change is, or the number of steps if there's none.
+spec fn first_addition<V: Owned + Copy>(steps: [Step<V>]) -> Int {
+  claim 0 <= result <= steps.size
+  claim result == steps.size or steps[result] is not :remove(_, _)
+  claim every i in 0..result { steps[i] is :remove(_, _) }
+
+  steps.find_where(step => step is not :remove(_, _)) else steps.size
+}
+
+spec fn Table.misroutes<V: Owned + Copy + Equal>(
+  self,
+  start: Table<V>,
+  target: Table<V>,
+  address: Address,
+) -> Bool {
+  @answer(address) != start.answer(address) and @answer(address) != target.answer(address)
 }
 
 // For claims: whether the table holds this many entries at some point in the steps, and never more.

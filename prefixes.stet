@@ -3,7 +3,7 @@
 
 pub module
 
-part notation, plans, removals, runs, safety, steps, table
+part halfway, notation, plans, removals, runs, safety, stages, steps, table
 
 import addr
 import u128 { U128 }

@@ -128,6 +128,46 @@ pub fn rollout_misroutes(
     or first.lookup(address) == after and second.lookup(address) != after
 }
 
+// A router is never asked to add or change an entry while one that's on its way out, and that no
+// address would miss, still holds a slot.
+pub fn rollout_wastes_a_slot(table: Table<Text>, target: Table<Text>, prefix: Prefix) -> Bool {
+  require target.width == table.width, prefix.width == table.width
+  claim succeeds and not result
+
+  steps = table.plan_to(target).steps
+  count = steps.find_where(step => step is not :remove(_, _)) else return false
+  var live = copy table
+  live.apply(steps[..count])
+  if target.get(prefix) is not none or live.get(prefix) is none { return false }
+
+  var smaller = copy live
+  smaller.remove(prefix)
+  proof removals_only_remove(table, steps[..count], prefix)
+  spec later = steps.find_where(step => step.prefix() == prefix) else -1
+  prove count <= later < steps.size and steps[later] is :remove(_, _)
+  prove smaller.is_result_of(table, steps[..count] + [steps[later]])
+  prove any address: Address {
+    smaller.answer(address) != table.answer(address)
+      and smaller.answer(address) != target.answer(address)
+  }
+
+  prove every address: Address {
+    live.answer(address) == table.answer(address) or live.answer(address) == target.answer(address)
+  }
+
+  smaller.first_difference(live) is none
+}
+
+proof fn removals_only_remove(table: Table<Text>, steps: [Step<Text>], prefix: Prefix) {
+  require every step in steps { step is :remove(_, _) }
+  decreases steps.size
+  claim if table.stored_after(steps, prefix) is not none {
+    table.stored(prefix) is not none and every step in steps { step.prefix() != prefix }
+  }
+
+  if steps.size > 0 { removals_only_remove(table, steps[..steps.size - 1], prefix) }
+}
+
 // A plan always fits its own table, and leaves no entry wrong or missing, and none to spare.
 pub fn rollout_falls_short(table: Table<Text>, target: Table<Text>, prefix: Prefix) -> Bool {
   require target.width == table.width, prefix.width == table.width

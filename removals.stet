@@ -16,6 +16,16 @@ fn list_removals<V: Owned + Copy + Equal>(
   around: Stretch<V>,
   fallback: read V?,
 ) {
+  proved require held.is_within(space(target.width)), sees(around, target.trie)
+  proved require if held is :node(top) {
+    around.first <= top.block.first and top.block.last <= around.last
+  }
+
+  claim identical(early, old early + removals(held, target, fallback, true))
+  claim identical(late, old late + removals(held, target, fallback, false))
+  claim terminates
+  decreases if held is :node(top) { top.block.size() } else { 0 }
+
   :node(node) = held else return
   wanted = around.part(node.block.first, node.block.last)
   var background = fallback
@@ -36,8 +46,22 @@ fn list_removals<V: Owned + Copy + Equal>(
   list_removals(edit early, edit late, node.upper, target, wanted, background)
 }
 
+spec fn sees<V: Owned + Copy>(stretch: Stretch<V>, target: Trie<V>) -> Bool {
+  every address: U128 {
+    if stretch.first <= address <= stretch.last {
+      identical(stretch.answer(address), target.answer(address))
+    }
+  }
+}
+
 // Whether the fallback is the old answer or the new one of each address that the entry decides.
 fn can_go<V: Owned + Copy + Equal>(node: Node<V>, wanted: Stretch<V>, fallback: read V?) -> Bool {
+  proved require wanted.first == node.block.first, wanted.last == node.block.last
+  claim result
+    == (node.value == fallback or every address: U128 {
+      if decides(node, address) { wanted.answer(address) == fallback }
+    })
+
   if node.value == fallback { return true }
 
   (lower, upper) = (node.block.lower(), node.block.upper())
@@ -60,6 +84,16 @@ fn shows_only<V: Owned + Copy + Equal>(
   hiding: Stretch<V>,
   answer: read V?,
 ) -> Bool {
+  proved require hiding.first == wanted.first, hiding.last == wanted.last
+  claim result == every address: U128 {
+    if wanted.first <= address <= wanted.last and hiding.answer(address) is none {
+      wanted.answer(address) == answer
+    }
+  }
+
+  claim terminates
+  decreases wanted.last.value() - wanted.first.value()
+
   if hiding.inherited is not none { return true }
   edge = hiding.edge() else wanted.edge() else return wanted.inherited == answer
   (lower_wanted, upper_wanted) = wanted.cut(edge)

@@ -1,4 +1,4 @@
-// The proofs that steps in a plan's order fit, end at the target, and never misroute an address.
+// The proofs that a plan's steps fit and end at the target, and that a stage never misroutes.
 
 part of prefixes
 
@@ -32,7 +32,7 @@ proof fn Table.stored_partway<V: Owned + Copy + Equal>(
 }
 
 proof fn Table.plan_arrives<V: Owned + Copy + Equal>(self, target: Table<V>, steps: [Step<V>]) {
-  require target.width == @width, @has_differences(target, steps), is_in_plan_order(steps)
+  require target.width == @width, @has_differences(target, steps), are_distinct(steps)
   claim have_width(steps, @width) and @is_fitted_by(steps) and target.is_result_of(self, steps)
 
   prove every i in 0..steps.size {
@@ -47,12 +47,6 @@ proof fn Table.plan_arrives<V: Owned + Copy + Equal>(self, target: Table<V>, ste
   } by {
     @stored_partway(target, steps, steps.size, prefix)
   }
-}
-
-proof fn Table.peaks_before_removals(self, additions: [Step<V>], steps: [Step<V>]) {
-  require additions.is_prefix_of(steps), every step in additions { step is not :remove(_, _) }
-  require every i in additions.size..steps.size { steps[i] is :remove(_, _) }
-  claim @has_peak(steps, @size + growth(additions))
 }
 
 // The longest prefix that matches the address and has an entry.
@@ -96,8 +90,8 @@ spec fn Table.deciding_with(self, target: Table<V>, address: Address) -> Prefix?
   if before.covers(after) { after } else { before }
 }
 
-// For claims: the number of steps for which the address keeps its old answer.
-pub spec fn Table.turning_point(self, target: Table<V>, steps: [Step<V>], address: Address) -> Int {
+// The number of a stage's steps for which the address keeps its old answer.
+spec fn Table.turn_in_stage(self, target: Table<V>, steps: [Step<V>], address: Address) -> Int {
   if @deciding_with(target, address) is some(prefix) { position_of(steps, prefix) } else { 0 }
 }
 
@@ -130,11 +124,11 @@ proof fn Table.turns_once<V: Owned + Copy + Equal>(
   live: Table<V>,
   address: Address,
 ) {
-  require @has_differences(target, steps), is_in_plan_order(steps)
+  require @has_differences(target, steps), is_in_stage_order(steps)
   require 0 <= count <= steps.size, live.is_result_of(self, steps[..count])
   claim identical(
     live.answer(address),
-    if count <= @turning_point(target, steps, address) {
+    if count <= @turn_in_stage(target, steps, address) {
       @answer(address)
     } else {
       target.answer(address)
@@ -185,29 +179,5 @@ proof fn Table.turns_once<V: Owned + Copy + Equal>(
     prove live.deciding(address) is none
       and @deciding(address) is none
       and target.deciding(address) is none
-  }
-}
-
-proof fn Table.plan_is_safe<V: Owned + Copy + Equal>(self, target: Table<V>, steps: [Step<V>]) {
-  require @has_differences(target, steps), is_in_plan_order(steps)
-  claim @is_safe(target, steps)
-
-  prove every count in 0..=steps.size {
-    every live: Table<V> {
-      every address: Address {
-        if live.is_result_of(self, steps[..count]) {
-          identical(
-            live.answer(address),
-            if count <= @turning_point(target, steps, address) {
-              @answer(address)
-            } else {
-              target.answer(address)
-            },
-          )
-        }
-      }
-    }
-  } by {
-    @turns_once(target, steps, count, live, address)
   }
 }

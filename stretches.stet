@@ -98,7 +98,8 @@ internal fn Stretch.cut(self, edge: U128) -> (Stretch<V>, Stretch<V>) {
 
 // The stretch for some of this one's addresses.
 internal fn Stretch.part(self, first: U128, last: U128) -> Stretch<V> {
-  proved require first <= last
+  proved require @first <= first <= last <= @last
+  claim result.is_part_of(self, first, last)
 
   node = @top else return Stretch { first, last, top: none, inherited: @inherited }
   Stretch.under(node, first, last, @inherited)
