@@ -109,7 +109,6 @@ proof fn pruning_leaves_nothing_spare<V: Owned + Copy + Equal>(
   if held is :node(node) {
     background = kept_value(node, target, fallback) else fallback
     lower = pruned(node.lower, target, background)
-    upper = pruned(node.upper, target, background)
     if block == node.block {
       prove every address: U128 {
         if decides(node, address) and target.answer(address) != fallback {
@@ -118,8 +117,6 @@ proof fn pruning_leaves_nothing_spare<V: Owned + Copy + Equal>(
       } by {
         pruning_is_safe(node.lower, target, background, address)
         pruning_is_safe(node.upper, target, background, address)
-        prove lower.answer_without(block, address) is none
-        prove upper.answer_without(block, address) is none
       }
     } else if lower.stored(block) is not none {
       pruning_leaves_nothing_spare(node.lower, target, background, block)

@@ -76,7 +76,6 @@ fn Table.additions_to<V: Owned + Copy + Equal>(self, target: Table<V>) -> List<S
   var steps = List<Step<V>>()
   wanted = target.entries()
   for at, entry in reverse wanted {
-    invariant is_in_stage_order(steps)
     invariant every step in steps {
       @is_difference(target, step)
         and step is not :remove(_, _)

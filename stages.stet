@@ -101,12 +101,6 @@ proof fn Table.stages_make_plan<V: Owned + Copy + Equal>(self, target: Table<V>,
   halfway.stage_is_distinct(target, steps[split..])
   prove every i in 0..split { @is_difference(halfway, steps[i]) }
   prove every i in split..steps.size { halfway.is_difference(target, steps[i]) }
-  prove every prefix: Prefix { @is_dealt_with(target, steps, prefix) } by {
-    prove @is_dealt_with(halfway, steps[..split], prefix)
-    prove halfway.is_dealt_with(target, steps[split..], prefix)
-  }
-
-  prove is_split_at(steps, split)
 }
 
 proof fn Table.stored_after_more(
@@ -154,7 +148,6 @@ pub spec fn Table.turning_point<V: Owned + Copy + Equal>(
   }
 }
 
-// An address has its old answer or its new one halfway, so only one of the stages changes it.
 proof fn Table.turns_in_one_stage<V: Owned + Copy + Equal>(
   self,
   target: Table<V>,
@@ -176,6 +169,8 @@ proof fn Table.turns_in_one_stage<V: Owned + Copy + Equal>(
 
   (halfway, split) = (@halfway_to(target), @early_count(target))
   pruning_is_safe(@trie, target.trie, none, address.number)
+
+  // The address has its old answer or its new one halfway, so only one of the stages changes it.
   prove not halfway.misroutes(self, target, address)
   @first_stage_arrives(target, steps)
   if count <= split {
@@ -236,8 +231,6 @@ proof fn Table.answers_without(self, other: Table<V>, removed: Prefix, address: 
     next = Prefix { width: @width, block }
     prove next.contains(address) and @stored(next) is not none
     prove @deciding(address) is some(found) and found.block == block
-  } else {
-    prove @deciding(address) is none
   }
 }
 
@@ -259,7 +252,6 @@ proof fn Table.removal_misroutes<V: Owned + Copy + Equal>(
   } by {
     needy = Address { width: @width, number }
     live.answers_without(@halfway_to(target), removed, needy)
-    prove live.misroutes(self, target, needy)
   }
 }
 
@@ -273,7 +265,8 @@ proof fn Table.plan_removes_first<V: Owned + Copy + Equal>(
 
   (halfway, split) = (@halfway_to(target), @early_count(target))
   count = first_addition(steps)
-  prove count >= split
+
+  // The second stage begins with an add or a change, if it has any.
   prove count == split or count == steps.size by {
     if split < count < steps.size {
       prove steps[split..][0].comes_before(steps[split..][count - split])
@@ -290,7 +283,6 @@ proof fn Table.plan_removes_first<V: Owned + Copy + Equal>(
     }
   } by {
     prove halfway.is_difference(target, steps[later])
-    prove live.lacks_only(halfway, steps[later].prefix())
     @removal_misroutes(target, steps[later].prefix(), live)
   }
 }
