@@ -61,7 +61,17 @@ listing them takes 800 MB. `gaps_in` lists a part at a time.
 
 ## Reviewing a change and rolling it out
 A router takes a new table one entry at a time, while it carries traffic. A plan orders those steps so
-that each address goes straight from its old answer to its new one.
+that each address goes straight from its old answer to its new one, and frees slots before it fills
+them:
+
+1. It begins with removals, until none is left that it can make. An entry can go if each address that
+   it decides would keep its answer or get its new one.
+2. Then come the adds and changes, with a prefix after those inside it.
+3. Last come the removals that had to wait, with a prefix before those inside it.
+
+So moving routes to an unused block takes no spare slots. But a summary still has to be added before
+its parts can go, so a plan to a smaller table may need some. The peak isn't always the lowest that a
+safe order could have.
 
 ```stet
 import net/prefixes { Prefix, Step, Table, undo_steps }
@@ -104,7 +114,7 @@ fn main() {
 | Call | What it does |
 |-|-|
 | `changes_to(target)`, `changes_in(prefix, target)` | List the `Run`s of addresses whose answer changes, lowest first. Each has `first`, `last`, `before` and `after`, where an answer of none means uncovered. |
-| `plan_to(target)` | Returns the `steps` to the target's entries in a safe order, and their `peak`, which is the most entries held at any point. |
+| `plan_to(target)` | Returns the `steps` to the target's entries in a safe order, and their `peak`, which is the most entries held at any point, including the start and the end. |
 | `apply(steps)` | Takes all the steps in order, or none. If one doesn't fit, it fails with a `Misfit`, which has that step's `prefix` and its `position`, counted from 0. It doesn't judge safety. |
 | `undo_steps(done)` | Returns the steps that go back through the same tables, in reverse. |
 
@@ -141,7 +151,10 @@ a million steps takes one to three, and a few steps cost about twice as much as 
 - A plan has one step for each prefix whose entry differs, and no other. Its steps fit the old table,
   and leave exactly the new entries.
 - After every step of a plan, each address has its old answer or its new one, and once it has the new
-  one it keeps it. The table holds `peak` entries at some point, and never more.
+  one it keeps it. The table holds `peak` entries at some point, and never more. That's at most the old
+  entries plus the adds.
+- When a plan makes its first add or change, each removal that's left would, in that step's place, give
+  some address an answer that's neither its old one nor its new one. The steps are in the order above.
 - Applying takes every step in order, or leaves the table as it was. A `Misfit` names the first step
   that doesn't fit.
 - The steps that undo others fit the table that those left, and go back through the same entries.
