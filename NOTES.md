@@ -46,7 +46,7 @@ None.
 - Two tables disagree on an address that only one of them covers.
 - Carving doesn't compress. A piece of a split entry is kept even if longer prefixes hide all of it.
 - A plan's first removals go in the order of `entries`, so a prefix is tried before those inside it.
-  Where only one of the two can go first, it's the shorter.
+  If either of two nested entries could go early, but not both, the shorter prefix goes.
 - Applying checks every step's width first, so `WrongWidth` wins over an earlier step that doesn't fit.
 - Undoing steps of mixed widths fails with `WrongWidth`, and expects the first step's width.
 - A user's step that changes a value to the same value fits, if the entry has that value.
