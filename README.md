@@ -151,10 +151,11 @@ a million steps takes one to three, and a few steps cost about twice as much as 
 - A plan has one step for each prefix whose entry differs, and no other. Its steps fit the old table,
   and leave exactly the new entries.
 - After every step of a plan, each address has its old answer or its new one, and once it has the new
-  one it keeps it. The table holds `peak` entries at some point, and never more. That's at most the old
-  entries plus the adds.
-- When a plan makes its first add or change, each removal that's left would, in that step's place, give
-  some address an answer that's neither its old one nor its new one. The steps are in the order above.
+  one it keeps it. A change counts as one step, so a router mustn't make it by removing and then adding.
+- During a plan, the table holds `peak` entries at some point, and never more. That's at most the old
+  entries plus the adds. Another safe order may need far fewer.
+- A plan's steps are in the three-part order above. It puts a removal off until after the adds and
+  changes only if making it just before them would give some address neither its old answer nor its new.
 - Applying takes every step in order, or leaves the table as it was. A `Misfit` names the first step
   that doesn't fit.
 - The steps that undo others fit the table that those left, and go back through the same entries.
@@ -162,14 +163,17 @@ a million steps takes one to three, and a few steps cost about twice as much as 
   runs backward or a step doesn't fit, and then they always do. A `BackwardRange` holds the two ends as
   they were given.
 
-The proofs cover every width, and the calls that return, so they don't rule out a panic. They're
-checked with Text or Int as the type of the values, and rely on what std says of `U128`, `List`, `Map`
-and `Set`. The one about the same entries also supposes that merging two sets of values returns, which
-`stet prove` lists under Assumed, as `try_merge`. proved.stet states some of the rules again, through
-the calls that a user makes.
+The proofs cover every width, but they have limits:
+- They say what a call does if it returns, so they don't rule out a panic.
+- They're checked with Text or Int values. Some don't hold for floats: a step that adds NaN can't be
+  undone, and a plan leaves 0.0 where the target has -0.0, since those are `==`.
+- They rely on what std says of `U128`, `List`, `Map` and `Set`.
+- The proof that the same answers compress to the same entries assumes that merging two sets of values
+  returns. `stet prove` lists that under Assumed, as `try_merge`.
 
-A claim of your own that relies on these is proved again for your type of value. The prover can't yet
-do that for `compressed` if the value is an optional, or a tuple that holds one. Use a record there.
+proved.stet states some of the rules again, through the calls that a user makes. A claim of your own
+that relies on the rules is proved again for your type of value. The prover can't yet do that for
+`compressed` if the value is an optional, or a tuple that holds one. Use a record there.
 
 ## What's only tested
 - Parsing, printing, and converting to and from std's `addr`.
