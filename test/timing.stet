@@ -99,22 +99,22 @@ const max_runs = 4
 // A smaller table is done too soon to judge its times.
 const min_timed_count = 100_000
 
-fn check<E>(workload: Workload, count: Size, run: fn(Workload, Size) -> List<Step> fails E) {
-  var too_slow = run(workload, count)
+// `run` returns the steps that were over their limits.
+pub fn check<E>(name: Str, count: Size, run: fn() -> List<Step> fails E) {
+  var too_slow = run()
   if count < min_timed_count { return }
 
   for _ in 1..max_runs {
     if too_slow.is_empty() { return }
-    again = run(workload, count)
+    again = run()
     too_slow.retain(step => again.has(step))
   }
 
   if too_slow.is_empty() { return }
-  Console.print("Too slow on {count} {workload.name}: {too_slow}")
+  Console.print("Too slow on {count} {name}: {too_slow}")
   panic("a step was over its limit in every run")
 }
 
-// `run` returns the steps that were over their limits.
 pub fn check_all<E>(run: fn(Workload, Size) -> List<Step> fails E) {
   counts: List<Size> = match Env.args() {
     [] => [100_000, 1_000_000]
@@ -123,6 +123,6 @@ pub fn check_all<E>(run: fn(Workload, Size) -> List<Step> fails E) {
   }
 
   for count in counts {
-    for workload in Workload.all { check(workload, count, run) }
+    for workload in Workload.all { check(workload.name, count, () => run(workload, count)) }
   }
 }

@@ -126,6 +126,41 @@ test "a summary is added before its parts are removed" {
   expect plan.steps.has(:remove(Prefix.parse("10.0.2.0/23"), "east"))
 }
 
+test "a summary's parts go before the next summary is added" {
+  table = table_of(32, "10.0.0.0/24 east, 10.0.1.0/24 east, 10.0.4.0/24 east, 10.0.5.0/24 east")
+  expect table.plan_to(table_of(32, "10.0.0.0/23 east, 10.0.4.0/23 east")) == Plan {
+    steps: [
+      :add(Prefix.parse("10.0.4.0/23"), "east"),
+      :remove(Prefix.parse("10.0.4.0/24"), "east"),
+      :remove(Prefix.parse("10.0.5.0/24"), "east"),
+      :add(Prefix.parse("10.0.0.0/23"), "east"),
+      :remove(Prefix.parse("10.0.0.0/24"), "east"),
+      :remove(Prefix.parse("10.0.1.0/24"), "east"),
+    ],
+    peak: 5,
+  }
+}
+
+test "a change frees the entries inside it too, and can be undone after they've gone" {
+  plan = table_of(3, "000 a, 001 a, 1** b, 100 c").plan_to(table_of(3, "00* a, 1** c"))
+  expect plan == Plan {
+    steps: [
+      :change(Prefix.parse("1**"), "b", "c"),
+      :remove(Prefix.parse("100"), "c"),
+      :add(Prefix.parse("00*"), "a"),
+      :remove(Prefix.parse("000"), "a"),
+      :remove(Prefix.parse("001"), "a"),
+    ],
+    peak: 4,
+  }
+
+  expect undo_steps(plan.steps[..3]) == [
+    :remove(Prefix.parse("00*"), "a"),
+    :add(Prefix.parse("100"), "c"),
+    :change(Prefix.parse("1**"), "c", "b"),
+  ]
+}
+
 test "the plan finds the only safe order" {
   expect table_of(3, "0** a, 00* b, 000 c").plan_to(table_of(3, "0** d, 01* a")) == Plan {
     steps: [
