@@ -29,6 +29,7 @@ pub fn Table.plan_to<V: Owned + Copy + Equal>(self, target: Table<V>) -> Plan<V>
 
   claim if succeeds { @is_safe(target, result.steps) }
   claim if succeeds { @removes_first(target, result.steps) }
+  claim if succeeds { removes_promptly(result.steps) }
   claim if succeeds { @has_peak(result.steps, result.peak) }
   claim if succeeds {
     result.peak <= @size + result.steps.count(step => step is :add(_, _))
@@ -237,6 +238,23 @@ spec fn Table.misroutes<V: Owned + Copy + Equal>(
   address: Address,
 ) -> Bool {
   @answer(address) != start.answer(address) and @answer(address) != target.answer(address)
+}
+
+// For claims: whether each add or change is followed by the removals that are left inside its
+// prefix, before any other step.
+pub spec fn removes_promptly<V: Owned + Copy>(steps: [Step<V>]) -> Bool {
+  every later in 0..steps.size {
+    every between in 0..later {
+      every sooner in 0..between {
+        if steps[sooner].frees(steps[later]) { steps[sooner].frees(steps[between]) }
+      }
+    }
+  }
+}
+
+// Whether this is an add or a change, and the other step removes an entry inside its prefix.
+spec fn Step.frees(self, other: Step<V>) -> Bool {
+  self is not :remove(_, _) and other is :remove(_, _) and @prefix().covers(other.prefix())
 }
 
 // For claims: whether the table holds this many entries at some point in the steps, and never more.

@@ -33,6 +33,7 @@ fn check_rollout(window: Window, from: Model, to: Model) {
   expect plan.peak == peak
   expect peak <= from.size + to.keys().count(bits => not from.has(bits))
   check_removals_come_first(window, from, to, plan.steps)
+  check_slots_are_freed(window, from, to, plan)
 }
 
 // Tries each removal that's left in the place of the first add or change.
@@ -49,6 +50,24 @@ fn check_removals_come_first(window: Window, from: Model, to: Model, steps: [Ste
         and answer(next, address) != answer(to, address)
     })
   }
+}
+
+// Looks at what the table still holds whenever an entry is about to be added or changed.
+fn check_slots_are_freed(window: Window, from: Model, to: Model, plan: Plan<Color>) {
+  var to_go = from.keys().filter(bits => not to.has(bits)).map(bits => window.prefix(bits))
+  var made = List<Prefix>(), size_if_all_wait = from.size
+  for step in plan.steps {
+    if step is :remove(prefix, _) {
+      to_go.retain(other => other != prefix)
+      if made.is_empty() { size_if_all_wait -= 1 }
+    } else {
+      expect not to_go.any(inner => made.any(outer => outer.covers(inner)))
+      made.push(step.prefix())
+      if step is :add(_, _) { size_if_all_wait += 1 }
+    }
+  }
+
+  expect plan.peak <= max(from.size, size_if_all_wait)
 }
 
 test "a plan never misroutes, ends at the target, and can be undone" (edits: List<Edit>) {
