@@ -66,12 +66,15 @@ them:
 
 1. It begins with removals, until none is left that it can make. An entry can go if each address that
    it decides would keep its answer or get its new one.
-2. Then come the adds and changes, with a prefix after those inside it.
-3. Last come the removals that had to wait, with a prefix before those inside it.
+2. Then come the adds and changes, with a prefix after those inside it. Each is followed at once by the
+   removal of every entry inside its prefix that's still to go.
+3. Last come the other removals that had to wait.
 
-So moving routes to an unused block takes no spare slots. But a summary still has to be added before
-its parts can go, so a plan to a smaller table may need some. The peak isn't always the lowest that a
-safe order could have.
+Within each group of removals, a prefix comes before those inside it.
+
+So moving routes to an unused block takes no spare slots, and a summary's parts go as soon as it's in.
+But it still has to be added first, so a plan to a smaller table may need some. The peak isn't always
+the lowest that a safe order could have.
 
 ```stet
 import net/prefixes { Prefix, Step, Table, undo_steps }

@@ -38,7 +38,7 @@ pub fn Block.covers(self, other: Block) -> Bool { @first <= other.first and othe
 pub fn Block.is_before(self, other: Block) -> Bool { @last < other.first }
 
 // The order in which entries are listed.
-pub spec fn Block.precedes(self, other: Block) -> Bool {
+pub fn Block.precedes(self, other: Block) -> Bool {
   @first < other.first or @first == other.first and other.last < @last
 }
 

@@ -10,7 +10,7 @@ pub data Plan<V: Owned + Copy> { steps: List<Step<V>>, peak: Size }
 //
 // After that, of the prefixes that match an address in either table, the longest has to hide the
 // others while they change. So one that stays takes its step before the shorter ones do, and one
-// that goes is removed after them.
+// that goes is removed after them, or as soon as one that stays around it has taken its step.
 pub fn Table.plan_to<V: Owned + Copy + Equal>(self, target: Table<V>) -> Plan<V> fails WrongWidth {
   claim fails == (target.width != @width)
   claim if succeeds {
@@ -32,7 +32,8 @@ pub fn Table.plan_to<V: Owned + Copy + Equal>(self, target: Table<V>) -> Plan<V>
   claim if succeeds { removes_promptly(result.steps) }
   claim if succeeds { @has_peak(result.steps, result.peak) }
   claim if succeeds {
-    result.peak <= @size + result.steps.count(step => step is :add(_, _))
+    adds = result.steps.count(step => step is :add(_, _))
+    result.peak <= @size + max(0, adds - first_addition(result.steps))
   }
 
   check_width(@width, target.width)
@@ -46,19 +47,15 @@ pub fn Table.plan_to<V: Owned + Copy + Equal>(self, target: Table<V>) -> Plan<V>
     none,
   )
   additions = @additions_to(target)
-  peak = @size + max(0, additions.count(step => step is :add(_, _)) - steps.size)
-
-  proof {
-    @early_removals_are_a_stage(target)
-    @rest_is_a_stage(target, additions)
-    @peaks_before_removals(steps, additions, late)
-  }
 
   spec early = steps
-  spec rest = additions + late
-  steps.append(additions)
-  steps.append(late)
+  spec wanted = additions
+  proof @late_removals_are_in_order(target)
+  steps.append(interleaved(additions, late))
   proof {
+    rest = steps[early.size..]
+    @early_removals_are_a_stage(target)
+    @rest_is_a_stage(target, wanted, rest)
     prove identical(steps[..early.size], early) and identical(steps[early.size..], rest)
     prove @has_stages(target, steps)
     @stages_make_plan(target, steps)
@@ -66,7 +63,22 @@ pub fn Table.plan_to<V: Owned + Copy + Equal>(self, target: Table<V>) -> Plan<V>
     @plan_removes_first(target, steps)
   }
 
+  peak = @peak_during(steps)
   Plan { steps, peak }
+}
+
+fn Table.peak_during(self, steps: [Step<V>]) -> Size {
+  claim @has_peak(steps, result)
+
+  var size: Int = @size, peak = @size
+  for at, step in steps {
+    invariant size == @size + growth(steps[..at]) and @has_peak(steps[..at], peak)
+
+    size += Int(step is :add(_, _)) - Int(step is :remove(_, _))
+    peak = max(peak, size)
+  }
+
+  peak
 }
 
 // Returns the adds and changes, in the opposite order to `entries`.
@@ -100,8 +112,8 @@ spec fn Table.has_additions<V: Owned + Copy + Equal>(
   target: Table<V>,
   steps: [Step<V>],
 ) -> Bool {
-  is_in_stage_order(steps)
-    and (every step in steps { @is_difference(target, step) and step is not :remove(_, _) })
+  are_additions(steps)
+    and (every step in steps { @is_difference(target, step) })
     and every prefix: Prefix {
       target.stored(prefix) is none or @is_dealt_with(target, steps, prefix)
     }
@@ -163,20 +175,35 @@ spec fn are_removals<V: Owned + Copy>(steps: [Step<V>]) -> Bool {
   every step in steps { step is :remove(_, _) }
 }
 
-// Whether the adds and changes come first, in the opposite order to `entries`, and then
-// the removals, in the same order as `entries`.
+// Whether the steps are all adds and changes, in the opposite order to `entries`.
+spec fn are_additions<V: Owned + Copy>(steps: [Step<V>]) -> Bool {
+  every i in 0..steps.size {
+    steps[i] is not :remove(_, _) and every j in 0..i { steps[i].precedes(steps[j]) }
+  }
+}
+
+// Whether the adds and changes are in the opposite order to `entries`, and the removals come after
+// them in the same order as `entries`. But a removal may go sooner once it's been freed, ahead of
+// the steps for prefixes that are listed before the one that freed it.
 spec fn is_in_stage_order<V: Owned + Copy>(steps: [Step<V>]) -> Bool {
   every i in 0..steps.size {
-    every j in 0..i { steps[j].comes_before(steps[i]) }
+    every j in 0..i {
+      steps[j].comes_before(steps[i])
+        or any k in 0..j { steps[k].frees(steps[j]) and steps[i].precedes(steps[k]) }
+    }
   }
 }
 
 spec fn Step.comes_before(self, later: Step<V>) -> Bool {
   if later is :remove(_, _) {
-    self is not :remove(_, _) or @prefix().block.precedes(later.prefix().block)
+    self is not :remove(_, _) or @precedes(later)
   } else {
-    self is not :remove(_, _) and later.prefix().block.precedes(@prefix().block)
+    self is not :remove(_, _) and later.precedes(self)
   }
+}
+
+spec fn Step.precedes(self, other: Step<V>) -> Bool {
+  @prefix().block.precedes(other.prefix().block)
 }
 
 // For claims: whether each address keeps its old answer for some of the steps, and has its new one

@@ -56,27 +56,42 @@ proof fn Table.early_removals_are_a_stage<V: Owned + Copy + Equal>(self, target:
   }
 }
 
+proof fn Table.late_removals_are_in_order<V: Owned + Copy + Equal>(self, target: Table<V>) {
+  spec late = removals(@trie, target, none, false)
+  claim are_removals(late) and are_in_listed_order(late)
+
+  removals_are_in_order(@trie, target, none, false)
+  prove every step in late { step is :remove(_, _) } by {
+    removals_are_sound(@trie, target, none, false, step)
+  }
+}
+
 proof fn Table.rest_is_a_stage<V: Owned + Copy + Equal>(
   self,
   target: Table<V>,
   additions: [Step<V>],
+  rest: [Step<V>],
 ) {
-  require target.width == @width, @has_additions(target, additions)
-
   spec late = removals(@trie, target, none, false)
-  claim are_removals(late) and @halfway_to(target).is_stage(target, additions + late)
+
+  require target.width == @width, @has_additions(target, additions), is_in_stage_order(rest)
+  require every step: Step<V> {
+    is_among(step, rest) == (is_among(step, additions) or is_among(step, late))
+  }
+
+  claim @halfway_to(target).is_stage(target, rest)
 
   halfway = @halfway_to(target)
-  removals_are_in_order(@trie, target, none, false)
   @halfway_keeps_what_stays(target)
   prove every step in additions { halfway.is_difference(target, step) }
-  prove every step in late {
-    step is :remove(_, _) and halfway.is_difference(target, step)
-  } by {
+  prove every step in late { halfway.is_difference(target, step) } by {
     removals_are_sound(@trie, target, none, false, step)
   }
 
-  prove every prefix: Prefix { halfway.is_dealt_with(target, additions + late, prefix) } by {
+  prove every step in rest { halfway.is_difference(target, step) } by { prove is_among(step, rest) }
+  prove every step in additions { has_step(rest, step.prefix()) } by { prove is_among(step, rest) }
+  prove every step in late { has_step(rest, step.prefix()) } by { prove is_among(step, rest) }
+  prove every prefix: Prefix { halfway.is_dealt_with(target, rest, prefix) } by {
     if prefix.width == @width { removals_are_complete(@trie, target, none, false, prefix) }
     prove halfway.is_dealt_with(target, additions, prefix) or has_step(late, prefix)
   }
@@ -284,40 +299,5 @@ proof fn Table.plan_removes_first<V: Owned + Copy + Equal>(
   } by {
     prove halfway.is_difference(target, steps[later])
     @removal_misroutes(target, steps[later].prefix(), live)
-  }
-}
-
-// The table is at its largest at the start, or just before the late removals.
-proof fn Table.peaks_before_removals(
-  self,
-  early: [Step<V>],
-  additions: [Step<V>],
-  late: [Step<V>],
-) {
-  require are_removals(early), are_removals(late)
-  require every step in additions { step is not :remove(_, _) }
-
-  spec adds = additions.count(step => step is :add(_, _))
-  claim @has_peak(early + additions + late, @size + max(0, adds - early.size))
-  claim (early + additions + late).count(step => step is :add(_, _)) >= adds
-
-  steps = early + additions + late
-  prove growth(early) == -early.size
-  prove growth(additions) == adds
-  prove growth(steps[..0]) == 0
-  prove growth(steps[..early.size + additions.size]) == adds - early.size
-  prove every count in 0..=steps.size { growth(steps[..count]) <= max(0, adds - early.size) } by {
-    if count <= early.size {
-      prove growth(early[..count]) <= 0
-    } else if count <= early.size + additions.size {
-      prove identical(steps[..count], early + additions[..count - early.size])
-      prove growth(additions[..count - early.size]) <= growth(additions)
-    } else {
-      prove identical(
-        steps[..count],
-        early + additions + late[..count - early.size - additions.size],
-      )
-      prove growth(late[..count - early.size - additions.size]) <= 0
-    }
   }
 }
