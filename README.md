@@ -155,10 +155,12 @@ a million steps takes one to three, and a few steps cost about twice as much as 
   and leave exactly the new entries.
 - After every step of a plan, each address has its old answer or its new one, and once it has the new
   one it keeps it. A change counts as one step, so a router mustn't make it by removing and then adding.
-- During a plan, the table holds `peak` entries at some point, and never more. That's at most the old
-  entries plus the adds. Another safe order may need far fewer.
-- A plan's steps are in the three-part order above. It puts a removal off until after the adds and
-  changes only if making it just before them would give some address neither its old answer nor its new.
+- During a plan, the table holds `peak` entries at some point, and never more. That's no more than it
+  would be if every removal after the first add or change waited until the end. Another safe order may
+  need far fewer.
+- A plan's steps are in the three-part order above. It puts a removal off until after the first add or
+  change only if making it just before that would give some address neither its old answer nor its new.
+  No add or change is made while an entry that's to go remains inside an earlier one.
 - Applying takes every step in order, or leaves the table as it was. A `Misfit` names the first step
   that doesn't fit.
 - The steps that undo others fit the table that those left, and go back through the same entries.

@@ -15,37 +15,172 @@ fn interleaved<V: Owned + Copy>(
   }
 
   var steps = List<Step<V>>(), backlog = Backlog { ahead: late, passed: [] }
-  for addition in take additions {
-    block = addition.prefix().block
+  for at, addition in take additions {
+    invariant is_in_stage_order(steps) and removes_promptly(steps) and are_all_led(steps)
+    invariant every step: Step<V> {
+      (is_among(step, steps) or backlog.holds(step))
+        == (is_among(step, (old additions)[..at]) or is_among(step, old late))
+    }
+
+    invariant every i in at..(old additions).size {
+      backlog.can_reach((old additions)[i].prefix().block) and may_follow(steps, (old additions)[i])
+    }
+
+    invariant every step: Step<V> {
+      if backlog.holds(step) { may_follow(steps, step) }
+    }
+
+    freed = backlog.take_inside(addition.prefix().block)
+    proof group_follows(steps, addition, freed)
     steps.push(addition)
-    steps.append(backlog.take_inside(block))
+    steps.append(freed)
   }
 
-  steps.append(backlog.into_list())
-  steps
+  rest = backlog.into_list()
+  prove every step in rest { may_follow(steps, step) } by { prove is_among(step, rest) }
+  proof stays_in_order(steps, rest)
+  steps + rest
 }
 
 // The removals that are still to be made. The adds and changes go backward through the order of
 // `entries`, and the removals are split where those have got to, so that none has to be searched
 // for. Each list ends with the removal that's nearest to that place.
 type Backlog<V: Owned + Copy> { ahead: List<Step<V>>, passed: List<Step<V>> }
+  claim are_removals(@ahead) and are_removals(@passed)
+  claim every i in 0..@ahead.size {
+    every j in 0..i { @ahead[j].precedes(@ahead[i]) }
+  }
+  claim every i in 0..@passed.size {
+    every j in 0..i { @passed[i].precedes(@passed[j]) }
+  }
+  claim every sooner in @ahead {
+    every later in @passed { sooner.precedes(later) }
+  }
+
+spec fn Backlog.holds(self, step: Step<V>) -> Bool {
+  is_among(step, @ahead) or is_among(step, @passed)
+}
+
+// Whether the backlog hasn't gone past the block yet.
+spec fn Backlog.can_reach(self, block: Block) -> Bool {
+  every step in @passed { not step.prefix().block.precedes(block) }
+}
 
 // Takes out the removals inside the block, in the order of `entries`.
 fn Backlog.take_inside(edit self, block: Block) -> List<Step<V>> {
+  proved require @can_reach(block)
+  claim @can_reach(block) and are_removals(result) and are_in_listed_order(result)
+  claim every step: Step<V> {
+    is_among(step, result) == ((old self).holds(step) and block.covers(step.prefix().block))
+  }
+
+  claim every step: Step<V> {
+    @holds(step) == ((old self).holds(step) and not block.covers(step.prefix().block))
+  }
+
+  @pass_to(block)
+  inside = pop_while(edit @passed, step => block.covers(step.prefix().block))
+
+  // The nearest removal that's left is past the end of the block, so the others are too.
+  proof if @passed.last() is some(nearest) { blocks.nested_or_apart(block, nearest.prefix().block) }
+  prove every step in @passed { block.is_before(step.prefix().block) }
+  inside
+}
+
+fn Backlog.pass_to(edit self, block: Block) {
+  proved require @can_reach(block)
+  claim @can_reach(block) and every step in @ahead { step.prefix().block.precedes(block) }
+  claim every step: Step<V> { @holds(step) == (old self).holds(step) }
+
   @passed.append(pop_while(edit @ahead, step => not step.prefix().block.precedes(block)))
-  pop_while(edit @passed, step => block.covers(step.prefix().block))
 }
 
 fn Backlog.into_list(take self) -> List<Step<V>> {
-  @passed.reverse()
-  @ahead + @passed
+  claim are_removals(result) and are_in_listed_order(result)
+  claim every step: Step<V> { is_among(step, result) == (old self).holds(step) }
+
+  var Backlog { ahead, passed } = take self
+  passed.reverse()
+  ahead + passed
 }
 
-// Takes items off the end of a list until one fails the test, and returns them last first.
-fn pop_while<T>(edit items: List<T>, test: pure fn(T) -> Bool) -> List<T> {
-  var popped = List<T>()
-  while items.last() is some(item) and test(item) { popped.push(items.remove(items.size - 1)) }
+// Takes steps off the end of a list until one fails the test, and returns them last first.
+fn pop_while<V: Owned + Copy>(
+  edit steps: List<Step<V>>,
+  test: pure fn(Step<V>) -> Bool,
+) -> List<Step<V>> {
+  claim is_moved(old steps, steps, result)
+  claim every step in result { test(step) }
+  claim not (steps.last() is some(step) and test(step))
+
+  var popped = List<Step<V>>()
+  while steps.last() is some(step) and test(step) {
+    invariant is_moved(old steps, steps, popped)
+    invariant every earlier in popped { test(earlier) }
+
+    popped.push(steps.remove(steps.size - 1))
+  }
+
   popped
+}
+
+spec fn is_moved<V: Owned + Copy>(all: [Step<V>], left: [Step<V>], popped: [Step<V>]) -> Bool {
+  left.size + popped.size == all.size
+    and identical(left, all[..left.size])
+    and (every i in 0..popped.size { identical(popped[i], all[all.size - 1 - i]) })
+    and every step: Step<V> {
+      is_among(step, all) == (is_among(step, left) or is_among(step, popped))
+    }
+}
+
+// Whether each removal was freed by an earlier step.
+spec fn are_all_led<V: Owned + Copy>(steps: [Step<V>]) -> Bool {
+  every j in 0..steps.size {
+    steps[j] is not :remove(_, _) or any k in 0..j { steps[k].frees(steps[j]) }
+  }
+}
+
+// Whether no add or change so far has freed the step, or should have come after it.
+spec fn may_follow<V: Owned + Copy>(steps: [Step<V>], next: Step<V>) -> Bool {
+  every step in steps {
+    step is :remove(_, _) or step.comes_before(next) and not step.frees(next)
+  }
+}
+
+proof fn stays_in_order<V: Owned + Copy>(steps: [Step<V>], more: [Step<V>]) {
+  require is_in_stage_order(steps), removes_promptly(steps), are_all_led(steps)
+  require is_in_stage_order(more), removes_promptly(more)
+  require every step in more { may_follow(steps, step) }
+  claim is_in_stage_order(steps + more) and removes_promptly(steps + more)
+
+  all = steps + more
+  prove every i in 0..all.size {
+    every j in 0..i { is_in_turn(all, j, i) }
+  } by {
+    if i < steps.size {
+      prove is_in_turn(steps, j, i)
+    } else if j >= steps.size {
+      prove is_in_turn(more, j - steps.size, i - steps.size)
+    } else {
+      prove may_follow(steps, all[i])
+      prove every k in 0..j {
+        if steps[k].frees(steps[j]) { steps[j].comes_before(all[i]) or all[i].precedes(all[k]) }
+      } by {
+        blocks.nested_or_apart(steps[k].prefix().block, all[i].prefix().block)
+      }
+    }
+  }
+}
+
+proof fn group_follows<V: Owned + Copy>(steps: [Step<V>], addition: Step<V>, freed: [Step<V>]) {
+  require is_in_stage_order(steps), removes_promptly(steps), are_all_led(steps)
+  require addition is not :remove(_, _), may_follow(steps, addition), are_in_listed_order(freed)
+  require every step in freed { addition.frees(step) and may_follow(steps, step) }
+
+  spec longer = steps + [addition] + freed
+  claim is_in_stage_order(longer) and removes_promptly(longer) and are_all_led(longer)
+
+  stays_in_order(steps, [addition] + freed)
 }
 
 spec fn is_among<V: Owned + Copy>(step: Step<V>, steps: [Step<V>]) -> Bool {

@@ -61,6 +61,8 @@ pub fn Table.plan_to<V: Owned + Copy + Equal>(self, target: Table<V>) -> Plan<V>
     @stages_make_plan(target, steps)
     @plan_is_safe(target, steps)
     @plan_removes_first(target, steps)
+    first_removals_stay_prompt(early, rest)
+    growth_is_bounded(steps)
   }
 
   peak = @peak_during(steps)
@@ -183,15 +185,19 @@ spec fn are_additions<V: Owned + Copy>(steps: [Step<V>]) -> Bool {
 }
 
 // Whether the adds and changes are in the opposite order to `entries`, and the removals come after
-// them in the same order as `entries`. But a removal may go sooner once it's been freed, ahead of
-// the steps for prefixes that are listed before the one that freed it.
+// them in the same order as `entries`, unless they've been freed.
 spec fn is_in_stage_order<V: Owned + Copy>(steps: [Step<V>]) -> Bool {
   every i in 0..steps.size {
-    every j in 0..i {
-      steps[j].comes_before(steps[i])
-        or any k in 0..j { steps[k].frees(steps[j]) and steps[i].precedes(steps[k]) }
-    }
+    every j in 0..i { is_in_turn(steps, j, i) }
   }
+}
+
+// A removal may go ahead of the steps for prefixes that are listed before the one that freed it.
+spec fn is_in_turn<V: Owned + Copy>(steps: [Step<V>], sooner: Int, later: Int) -> Bool {
+  0 <= sooner < later < steps.size
+    and (steps[sooner].comes_before(steps[later]) or any k in 0..sooner {
+      steps[k].frees(steps[sooner]) and steps[later].precedes(steps[k])
+    })
 }
 
 spec fn Step.comes_before(self, later: Step<V>) -> Bool {
@@ -281,7 +287,9 @@ pub spec fn removes_promptly<V: Owned + Copy>(steps: [Step<V>]) -> Bool {
 
 // Whether this is an add or a change, and the other step removes an entry inside its prefix.
 spec fn Step.frees(self, other: Step<V>) -> Bool {
-  self is not :remove(_, _) and other is :remove(_, _) and @prefix().covers(other.prefix())
+  self is not :remove(_, _)
+    and other is :remove(_, _)
+    and @prefix().block.covers(other.prefix().block)
 }
 
 // For claims: whether the table holds this many entries at some point in the steps, and never more.

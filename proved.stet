@@ -168,6 +168,42 @@ proof fn removals_only_remove(table: Table<Text>, steps: [Step<Text>], prefix: P
   if steps.size > 0 { removals_only_remove(table, steps[..steps.size - 1], prefix) }
 }
 
+// Nor while one that's on its way out still holds a slot inside a prefix that's already been added
+// or changed.
+pub fn rollout_strands_a_part(
+  table: Table<Text>,
+  target: Table<Text>,
+  sooner: Size,
+  later: Size,
+  prefix: Prefix,
+) -> Bool {
+  require target.width == table.width, prefix.width == table.width, sooner < later
+  claim succeeds and not result
+
+  steps = table.plan_to(target).steps
+  if later >= steps.size or steps[sooner] is :remove(_, _) or steps[later] is :remove(_, _) {
+    return false
+  }
+
+  var live = copy table
+  live.apply(steps[..later])
+  proof stays_without_a_step(table, steps, later, prefix)
+  steps[sooner].prefix().covers(prefix)
+    and live.get(prefix) is not none
+    and target.get(prefix) is none
+}
+
+proof fn stays_without_a_step(table: Table<Text>, steps: [Step<Text>], count: Int, prefix: Prefix) {
+  require 0 <= count <= steps.size
+  decreases steps.size
+  claim table.stored_after(steps, prefix) == table.stored_after(steps[..count], prefix)
+    or any i in count..steps.size { steps[i].prefix() == prefix }
+
+  if count < steps.size {
+    stays_without_a_step(table, steps[..steps.size - 1], count, prefix)
+  }
+}
+
 // A plan always fits its own table, and leaves no entry wrong or missing, and none to spare.
 pub fn rollout_falls_short(table: Table<Text>, target: Table<Text>, prefix: Prefix) -> Bool {
   require target.width == table.width, prefix.width == table.width

@@ -155,25 +155,40 @@ proof fn Table.turns_once<V: Owned + Copy + Equal>(
       } by {
         prove turn < steps.size and steps[turn] is :add(_, _)
         if position_of(steps, prefix) < turn {
-          prove steps[position_of(steps, prefix)].comes_before(steps[turn])
+          prove steps[turn].precedes(steps[position_of(steps, prefix)])
         }
       }
 
       live.same_answer(self, address, longest)
     } else {
-      // If it has been removed, then all of the others have had theirs.
+      // Any prefix that's still to have its step is hidden by one that stays.
+      staying = target.deciding(address)
       prove every prefix: Prefix {
-        if target.stored(longest) is none and prefix.contains(address) {
-          identical(live.stored(prefix), target.stored(prefix))
+        if prefix.contains(address) and count <= position_of(steps, prefix) < steps.size {
+          staying is some(found) and prefix.covers(found) and prefix != found
         }
       } by {
-        prove steps[turn] is :remove(_, _)
-        if turn < position_of(steps, prefix) < steps.size {
-          prove steps[turn].comes_before(steps[position_of(steps, prefix)])
+        if target.stored(longest) is none {
+          later = steps[position_of(steps, prefix)]
+          if staying is some(found) { blocks.nested_or_apart(prefix.block, found.block) }
+          prove is_in_turn(steps, turn, position_of(steps, prefix))
+          prove steps[turn] is :remove(_, _) and not steps[turn].comes_before(later)
+          prove every k in 0..turn {
+            if steps[k].frees(steps[turn]) {
+              steps[k].prefix().contains(address) and target.stored(steps[k].prefix()) is not none
+            }
+          }
         }
       }
 
-      live.same_answer(target, address, longest)
+      prove every prefix: Prefix {
+        if prefix.contains(address) {
+          identical(live.stored(prefix), target.stored(prefix))
+            or staying is some(found) and prefix.covers(found) and prefix != found
+        }
+      }
+
+      live.same_answer(target, address, staying else longest)
     }
   } else {
     prove live.deciding(address) is none

@@ -301,3 +301,22 @@ proof fn Table.plan_removes_first<V: Owned + Copy + Equal>(
     @removal_misroutes(target, steps[later].prefix(), live)
   }
 }
+
+proof fn first_removals_stay_prompt<V: Owned + Copy>(early: [Step<V>], rest: [Step<V>]) {
+  require are_removals(early), removes_promptly(rest)
+  claim removes_promptly(early + rest)
+}
+
+// The table never holds more than it would if every later removal waited until the end.
+proof fn growth_is_bounded<V: Owned + Copy>(steps: [Step<V>]) {
+  spec adds = steps.count(step => step is :add(_, _))
+  claim every count in 0..=steps.size {
+    growth(steps[..count]) <= max(0, adds - first_addition(steps))
+  } by {
+    split = min(count, first_addition(steps))
+    prove growth(steps[..split]) == -split
+    prove growth(steps[split..count]) <= steps[split..count].count(step => step is :add(_, _))
+    prove steps[split..count].count(step => step is :add(_, _)) <= adds
+    prove growth(steps[..count]) == growth(steps[..split]) + growth(steps[split..count])
+  }
+}
