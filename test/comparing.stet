@@ -49,4 +49,37 @@ fn check_redundant_hosts() {
   check("redundant hosts, and one that differs", table, compressed, last.first())
 }
 
-fn main() { check_redundant_hosts() }
+// Two tables with the same answers, so that a comparison has to go through all of both. They share
+// a few broad entries and some exceptions, and each has its own entries that repeat a broad one.
+fn check_drawn_tables(seed: u64) {
+  var rng = random.new(seed)
+  width = [32, 64, 128, 128][rng.below(4)]
+  shortest = [9, width / 2, width][rng.below(3)]
+  rule_count = [1, 20][rng.below(2)]
+  rules = List.filled_by(3, kind => List.filled_by(rule_count, port => "permit {kind} {port}"))
+
+  var broad = Table<List<Text>>.new(width)
+  for _ in 0..rng.below(20) {
+    broad.insert(random_prefix(width, rng.below(9), edit rng), rules[rng.below(2)])
+  }
+
+  var tables = [broad, broad]
+  for edit table in tables {
+    for _ in 0..[0, 200, 20_000][rng.below(3)] {
+      prefix = random_prefix(width, shortest + rng.below(width - shortest + 1), edit rng)
+      if broad.lookup(prefix.first()) is some(value) { table.insert(prefix, value) }
+    }
+  }
+
+  for _ in 0..[0, 200, 20_000][rng.below(3)] {
+    host = random_prefix(width, width, edit rng)
+    for edit table in tables { table.insert(host, rules[2]) }
+  }
+
+  check("{tables[0].size} and {tables[1].size} entries of {width} bits", tables[0], tables[1], none)
+}
+
+fn main() {
+  for seed in 0..60 { check_drawn_tables(u64(seed)) }
+  check_redundant_hosts()
+}
