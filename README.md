@@ -53,8 +53,10 @@ disagrees with itself wherever that's its answer.
 
 `subtract`, `from_range` and the gaps give the fewest prefixes that will do, lowest first.
 
-With a million entries, an insert or a lookup takes 1 to 2 µs, compressing about a second, and
-comparing half a second or less. test/large.stet measures that.
+With a million entries, an insert or a lookup takes 1 to 2 µs, and compressing about a second. Comparing
+takes about as long as listing the runs (below), or less. That's half a second for a table and its
+compressed form, and about a second for two with different prefixes. All the times on this page are for
+values that are quick to compare, such as numbers or short texts.
 
 The gaps can far outnumber the entries. There are 11 million around 100,000 scattered IPv6 hosts, and
 listing them takes 800 MB. `gaps_in` lists a part at a time.
@@ -193,7 +195,8 @@ that relies on the rules is proved again for your type of value. The prover can'
   and `first_difference` on 100,000 and a million entries, and test/rollout.stet times the runs,
   `plan_to`, `apply` and `undo_steps`. They fail if a call gets about four to six times slower than it
   is on its slowest workload, compared with a job of std's that's timed in the same run. The other
-  calls aren't timed.
+  calls aren't timed. test/comparing.stet times `first_difference` against the runs, where entries repeat
+  the one above them.
 
 The table's tests also compare it with a slow model that shares none of its code (tests/model.tests).
 

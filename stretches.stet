@@ -104,3 +104,29 @@ internal fn Stretch.part(self, first: U128, last: U128) -> Stretch<V> {
   node = @top else return Stretch { first, last, top: none, inherited: @inherited }
   Stretch.under(node, first, last, @inherited)
 }
+
+// Returns the lowest address in the range that the two answer differently.
+internal fn Stretch.first_difference<V: Owned + Copy + Equal>(self, other: Stretch<V>) -> U128? {
+  proved require other.first == @first, other.last == @last
+  claim if result is some(found) {
+    @first <= found <= @last and @answer(found) != other.answer(found)
+  }
+
+  claim every address: U128 {
+    if @first <= address <= @last and @answer(address) != other.answer(address) {
+      result is some(found) and found <= address
+    }
+  }
+
+  claim terminates
+  decreases @last.value() - @first.value()
+
+  edge = @edge()
+    else other.edge()
+    else return if @inherited == other.inherited { none } else { @first }
+  (lower, upper) = @cut(edge)
+  (other_lower, other_upper) = other.cut(edge)
+
+  // allow(deep-input): each table has at most 128 levels, and three edges at each.
+  lower.first_difference(other_lower) else upper.first_difference(other_upper)
+}

@@ -273,7 +273,8 @@ pub fn Table.first_difference<V: Owned + Copy + Equal>(self, other: Table<V>) ->
   }
 
   check_width(@width, other.width)
-  Address { width: @width, number: try @view().first_difference(other.view()) }
+  all = Prefix.everything(@width)
+  Address { width: @width, number: try @stretch(all).first_difference(other.stretch(all)) }
 }
 
 fn Table.view(self) -> View<V> { View.of(@trie, space(@width)) }

@@ -1,6 +1,6 @@
 // A trie as seen from one block of addresses. A view can be halved at every level, even those that
-// the trie skips, so a walk needn't care about the trie's shape, and two tries can be walked in
-// step.
+// the trie skips, so a walk needn't care about the trie's shape. It pays for each level that it
+// goes through, though, so a walk that only needs the trie's edges should use a Stretch.
 
 import u128 { U128 }
 import ./blocks { Block }
@@ -90,39 +90,4 @@ pub spec fn View.agrees_with(self, other: View<V>) -> Bool {
   every address: U128 {
     if @region.contains(address) { identical(@answer(address), other.answer(address)) }
   }
-}
-
-// Returns the lowest address in the region that the two answer differently.
-internal fn View.first_difference<V: Owned + Copy + Equal>(self, other: View<V>) -> U128? {
-  proved require other.region == @region
-  claim if result is some(found) {
-    @region.contains(found) and @answer(found) != other.answer(found)
-  }
-
-  claim every address: U128 {
-    if @region.contains(address) and @answer(address) != other.answer(address) {
-      result is some(found) and found <= address
-    }
-  }
-
-  claim terminates
-  decreases @region.size()
-
-  if @is_flat() and other.is_flat() {
-    return if @background() == other.background() { none } else { @region.first }
-  }
-
-  // Levels that both tries skip can only differ in what they inherit.
-  if @top is some(node)
-      and node.block != @region
-      and other.top?.block == node.block
-      and @inherited == other.inherited {
-    // allow(deep-input): a block can be halved at most 128 times.
-    return @narrowed().first_difference(other.narrowed())
-  }
-
-  (lower, upper) = @halves()
-  (other_lower, other_upper) = other.halves()
-
-  lower.first_difference(other_lower) else upper.first_difference(other_upper)
 }

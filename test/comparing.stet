@@ -8,8 +8,8 @@ import u128 { U128 }
 const slack = 2ms
 const max_ratio = 1.5
 
-// A busy machine can hold up any call once, so only one that's slow in every run counts.
-const max_runs = 4
+// A busy machine often holds up a call this short, so only one that's slow in every run counts.
+const max_runs = 10
 
 fn check<V: Owned + Copy + Equal>(name: Str, table: Table<V>, other: Table<V>, expected: Address?) {
   for _ in 0..max_runs {
