@@ -1,7 +1,7 @@
-// Checks that a call takes memory for the table and for its result, and not for a copy of a broad
-// entry's value at each of the entries under it.
+// Checks that each entry or step in a call's result holds its own values, and that the call makes
+// no other copy of a broad entry's value for each of the entries under it.
 
-import prefixes { Address, Prefix, Table, undo_steps }
+import prefixes { Address, Prefix, Step, Table, undo_steps }
 import u128 { U128 }
 import unix { Process }
 
@@ -89,6 +89,39 @@ fn check_peak(call: Str, layout: Str, limit: Int) {
   }
 }
 
+// This many copies of the large value take 41 MB, which is well over a call's allowance.
+const spread_count = 2048
+const call_allowance = 10 * megabyte
+
+// Makes a call, and checks that the peak rose only by the large values that `count` finds in its
+// result. The caller has to keep that result, or the next call could hide copies in its place.
+fn measured<R, E>(name: Str, call: fn() -> R fails E, count: fn(R) -> Int) -> R fails E {
+  before = peak_memory()
+  result = call()
+
+  // An allocator rounds sizes up, by as much as a quarter.
+  limit = before + count(result) * large_value_size * 5 / 4 + call_allowance
+  check_peak(name, "a large value that compressing spreads", limit)
+  result
+}
+
+fn is_large(value: Str?) -> Bool { value?.size == large_value_size }
+
+fn large_values(steps: [Step<Text>]) -> Int {
+  steps.sum(step => Int(is_large(step.before())) + Int(is_large(step.after())))
+}
+
+// Every even /24 under the large value is east, so compressing gives that value to every odd one.
+fn check_spread_value() {
+  var table = Table<Text>.new(32)
+  table.insert(prefix_at(32, 0, 12), "x".repeat(large_value_size))
+  for index in 0..spread_count { table.insert(prefix_at(32, index * 512, 24), "east") }
+
+  spread = measured("compressed", () => table.compressed(), _ => spread_count)
+  plan = measured("plan_to", () => table.plan_to(spread), plan => large_values(plan.steps))
+  Console.print("Kept {spread.size} entries and {plan.steps.size} steps.")
+}
+
 fn main() {
   start = peak_memory()
   for width in [32, 128] {
@@ -99,4 +132,5 @@ fn main() {
   }
 
   Console.print("The peak rose by {(peak_memory() - start) / megabyte} MB.")
+  check_spread_value()
 }

@@ -29,6 +29,22 @@ test "an entry that's hidden or repeats its parent is dropped" {
   expect compress([("::/0", "a"), ("::1/128", "a"), ("::5/128", "b")]) == "::/0=a ::5/128=b"
 }
 
+test "a table that can't shrink may still be rewritten" {
+  rewritten = "10.0.0.0/23=east 10.0.1.0/24=west"
+  expect compress([("10.0.0.0/24", "east"), ("10.0.1.0/24", "west")]) == rewritten
+  expect compress([("10.0.0.0/23", "west"), ("10.0.0.0/24", "east")]) == rewritten
+}
+
+test "a broad entry's value may end up in all but one of the entries" {
+  var table = table_of([("10.0.0.0/8", "broad")])
+  for number in 0..1 << 16 by 2 {
+    table.insert(Prefix.parse("10.{number / 256}.{number % 256}.0/24"), "east")
+  }
+
+  entries = table.compressed().entries()
+  expect entries.size == 32_769 and entries.count(entry => entry.value == "broad") == 32_768
+}
+
 test "an empty table stays empty" { expect Table<Int>.new(32).compressed().size == 0 }
 
 fn expect_best(model: Model, window: Window) {
