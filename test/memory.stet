@@ -1,7 +1,7 @@
 // Checks that each entry or step in a call's result holds its own values, and that the call makes
 // no other copy of a broad entry's value for each of the entries under it.
 
-import prefixes { Address, Prefix, Step, Table, undo_steps }
+import prefixes { Address, Entry, Prefix, Step, Table, undo_steps }
 import u128 { U128 }
 import unix { Process }
 
@@ -107,19 +107,47 @@ fn measured<R, E>(name: Str, call: fn() -> R fails E, count: fn(R) -> Int) -> R 
 
 fn is_large(value: Str?) -> Bool { value?.size == large_value_size }
 
-fn large_values(steps: [Step<Text>]) -> Int {
+fn large_values(steps: List<Step<Text>>) -> Int {
   steps.sum(step => Int(is_large(step.before())) + Int(is_large(step.after())))
 }
 
-// Every even /24 under the large value is east, so compressing gives that value to every odd one.
+fn large_entries(entries: List<Entry<Text>>) -> Int {
+  entries.count(entry => is_large(entry.value))
+}
+
+type Kept = table(Table<Text>) | entries(List<Entry<Text>>) | steps(List<Step<Text>>)
+
+// Makes each call on each of three tables, and on each pair of them. Every even /24 under the large
+// value is east, so compressing gives that value to every odd one.
 fn check_spread_value() {
   var table = Table<Text>.new(32)
   table.insert(prefix_at(32, 0, 12), "x".repeat(large_value_size))
   for index in 0..spread_count { table.insert(prefix_at(32, index * 512, 24), "east") }
-
   spread = measured("compressed", () => table.compressed(), _ => spread_count)
-  plan = measured("plan_to", () => table.plan_to(spread), plan => large_values(plan.steps))
-  Console.print("Kept {spread.size} entries and {plan.steps.size} steps.")
+  var tables = [table, spread, Table<Text>.new(32)], kept = List<Kept>()
+
+  for start in tables {
+    copies = if start.size > 0 { spread_count } else { 0 }
+    kept.push(:table(measured("compressed", () => start.compressed(), _ => copies)))
+    kept.push(:entries(measured("entries", () => start.entries(), large_entries)))
+    _ = measured("gaps", () => start.gaps(), _ => 0)
+
+    for target in tables {
+      _ = measured("first_difference", () => start.first_difference(target), _ => 0)
+      _ = measured("changes_to", () => start.changes_to(target).size, _ => 0)
+      steps = measured("plan_to", () => start.plan_to(target).steps, large_values)
+      kept.push(:steps(measured("undo_steps", () => undo_steps(steps), large_values)))
+      kept.push(:steps(steps))
+    }
+  }
+
+  // The edits come last, since they can free memory.
+  filling = tables[2].plan_to(tables[1]).steps
+  emptying = undo_steps(filling)
+  measured("apply", () => tables[2].apply(filling), _ => spread_count)
+  measured("carve", () => tables[1].carve(prefix_at(32, 0, 32)), _ => 0)
+  measured("apply", () => tables[2].apply(emptying), _ => 0)
+  Console.print("{kept.size} results and {filling.size} steps held only their own values.")
 }
 
 fn main() {
