@@ -17,8 +17,8 @@ None.
 9. Tables with the same answers compress to the same entries.
 10. A program that imports the package has none of its claims to prove, whatever its values are. So a
     function with a `proved require` is private or `internal`, and never `pub`.
-11. A call's memory depends on the table and its result. It never holds a copy of a broad entry's
-    value for each of the entries under it.
+11. A call's memory depends on the table and its result. Each entry or step in a result holds its own
+    values, and no call copies a broad entry's value for the entries under it beyond those.
 12. After every step of a plan, each address has its old answer or its new one, and once it has the
     new one it keeps it. Uncovered counts as an answer, so an address on which the tables agree is
     never disturbed.

@@ -58,6 +58,15 @@ takes about as long as listing the runs (below), or less. That's half a second f
 compressed form, and about a second for two with different prefixes. All the times on this page are for
 values that are quick to compare, such as numbers or short texts.
 
+Tables with the same answers compress to the same entries, so a table that can't shrink may still be
+rewritten. For example, 10.0.0.0/24 east and 10.0.1.0/24 west become 10.0.0.0/23 east and 10.0.1.0/24
+west. Compare the two sizes before you roll a compressed table out.
+
+Each entry or step in a result holds its own values. No call copies a broad entry's value for the entries
+under it beyond that, but a result can need far more memory than the table did. If 10.0.0.0/8 has a
+value of 20,000 bytes, and every even /24 inside it is east, then compressing gives that value to 32,768
+entries, which take 680 MB. Listing those entries, or planning their rollout, takes as much again.
+
 The gaps can far outnumber the entries. There are 11 million around 100,000 scattered IPv6 hosts, and
 listing them takes 800 MB. `gaps_in` lists a part at a time.
 
@@ -189,8 +198,8 @@ that relies on the rules is proved again for your type of value. The prover can'
 - The failures' messages, and which width a `WrongWidth` calls the expected one.
 - That a program which imports the package can be released, with nothing of the package's to prove
   (test/importer.sh).
-- That no call copies a broad entry's value for each of the entries under it (test/memory.stet).
-  Nothing else about memory is checked.
+- That a call makes no copies of a broad entry's value for the entries under it, beyond those that its
+  result holds (test/memory.stet). Nothing else about memory is checked.
 - Speed. test/large.stet times `insert`, `remove`, `lookup`, `entries`, `carve`, `gaps`, `compressed`
   and `first_difference` on 100,000 and a million entries, and test/rollout.stet times the runs,
   `plan_to`, `apply` and `undo_steps`. They fail if a call gets about four to six times slower than it

@@ -89,20 +89,23 @@ fn Table.additions_to<V: Owned + Copy + Equal>(self, target: Table<V>) -> List<S
   claim @has_additions(target, result)
 
   var steps = List<Step<V>>()
-  wanted = target.entries()
-  for at, entry in reverse wanted {
+  wanted = target.listed()
+  for at, (block, value) in reverse wanted {
     invariant every step in steps {
       @is_difference(target, step)
         and step is not :remove(_, _)
-        and every i in 0..at { wanted[i].prefix.block.precedes(step.prefix().block) }
+        and every i in 0..at { wanted[i].0.precedes(step.prefix().block) }
     }
 
-    invariant every i in at..wanted.size { @is_dealt_with(target, steps, wanted[i].prefix) }
+    invariant every i in at..wanted.size {
+      @is_dealt_with(target, steps, Prefix { width: @width, block: wanted[i].0 })
+    }
 
-    if @trie.get(entry.prefix.block) is some(before) {
-      if before != entry.value { steps.push(:change(entry.prefix, before, entry.value)) }
+    prefix = Prefix { width: @width, block }
+    if @trie.get(block) is some(before) {
+      if before != value { steps.push(:change(prefix, before, value)) }
     } else {
-      steps.push(:add(entry.prefix, entry.value))
+      steps.push(:add(prefix, value))
     }
   }
 

@@ -104,17 +104,30 @@ pub fn Table.entries(self) -> List<Entry<V>> {
     if @stored(prefix) is not none {
       any entry in result { entry.prefix == prefix }
     }
-  } by {
-    @trie.lists_every_entry(prefix.block)
   }
 
   claim every i in 0..result.size {
     every j in 0..i { result[j].prefix.block.precedes(result[i].prefix.block) }
   }
 
-  var items = List<(Block, V)>()
+  @listed().map(((block, value)) => Entry { prefix: Prefix { width: @width, block }, value })
+}
+
+// The same entries with their values borrowed, so that a caller copies only those that it returns.
+fn Table.listed(self) -> List<(Block, read V)> {
+  claim identical(result, @trie.listed())
+  claim every item in result { space(@width).covers(item.0) }
+  claim every block: Block {
+    if @trie.stored(block) is not none {
+      any item in result { item.0 == block }
+    }
+  } by {
+    @trie.lists_every_entry(block)
+  }
+
+  var items = List<(Block, read V)>()
   @trie.list_into(edit items)
-  items.map(((block, value)) => Entry { prefix: Prefix { width: @width, block }, value })
+  items
 }
 
 // Gives a prefix a value, and returns the one that this replaces.
@@ -214,7 +227,8 @@ proof fn pieces_agree(prefix: Prefix, hole: Prefix) {
 }
 
 // Returns a table with the fewest entries that gives every address the same answer as this one, and
-// leaves the same addresses uncovered.
+// leaves the same addresses uncovered. Its entries depend only on those answers, so they may differ
+// from this table's even if there are no fewer. Each holds its own copy of its value.
 pub fn Table.compressed<V: Owned + Copy + Key>(self) -> Table<V> {
   claim result.has_same_answers(self)
   claim every rival: Table<V> {

@@ -184,7 +184,8 @@ pub spec fn Trie.listed(self) -> [(Block, V)] {
   own + node.lower.listed() + node.upper.listed()
 }
 
-pub fn Trie.list_into(self, edit items: List<(Block, V)>) {
+pub fn Trie.list_into(self, edit items: List<(Block, read V)>) {
+  from self
   claim identical(items, old items + @listed())
   claim terminates
 
