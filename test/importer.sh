@@ -74,5 +74,5 @@ fi
 out/main > printed
 for _ in 1 2 3 4 5 6 7; do
   echo "[01*, 1**, 111] [00*] true"
-  echo "[000] 6 true true true"
+  echo "[000] 5 true true true"
 done | diff - printed
