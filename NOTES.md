@@ -1,7 +1,10 @@
 # Notes
 
 ## Open questions about the spec
-None.
+- Should an entry, a run, a step or a plan print if its values are optionals, `()` or bytes? Stet prints
+  those only as part of something else, so they count as values that can't be printed. A type has one
+  way to print for all its values, and the one that lets a user print an `Entry<Text>` rules out an
+  `Entry<Int?>`, which Stet would otherwise print by its parts.
 
 ## Rules that must always hold
 1. The longest prefix that matches an address decides its answer. That's the one with the most

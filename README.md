@@ -140,6 +140,10 @@ Runs are as long as possible, and needn't be prefixes. They borrow their answers
 copy any that you'll need once a table has changed. Values need `==`, except to undo. Keep NaN out of a
 rollout, since it always counts as changed, and a step that expects it never fits.
 
+An `Entry`, a `Run`, a `Step` or a `Plan` prints on one line, as in `add(11.0.0.0/8, "east")`, if its
+values can be printed by themselves. Stet doesn't allow that of an optional, `()` or a list of bytes, so
+with those, print the parts that you need.
+
 With a million entries in each table, listing the runs takes about a second, and planning two. Applying
 a million steps takes one to three, and a few steps cost about twice as much as a few inserts.
 
@@ -192,7 +196,8 @@ that relies on the rules is proved again for your type of value. The prover can'
 `compressed` if the value is an optional, or a tuple that holds one. Use a record there.
 
 ## What's only tested
-- Parsing, printing, and converting to and from std's `addr`.
+- Parsing, printing, and converting to and from std's `addr`. test/printing.sh prints the results, and
+  runs the demo, from a project that imports the package.
 - That the same answers always give the same runs, and the same entries the same plan.
 - Which of a step's values `before()` and `after()` return. The claims about steps rely on those.
 - The failures' messages, and which width a `WrongWidth` calls the expected one.

@@ -3,7 +3,7 @@
 
 pub module
 
-part backlog, halfway, notation, plans, removals, runs, safety, stages, steps, table
+part backlog, halfway, notation, plans, printing, removals, runs, safety, stages, steps, table
 
 import addr
 import u128 { U128 }

@@ -17,6 +17,10 @@ import net/prefixes { Address, Prefix, Table, from_range, undo_steps }
 type Zone = inside | outside
 data Route { interface: Text, gateway: Address? }
 
+// This can't be printed, which mustn't keep it out of a table.
+type Unprintable { id: Int }
+Unprintable is Equal
+
 // Makes every call of a table's, and prints what a few of them say.
 fn use_table<V: Owned + Copy + Key>(usual: V, rare: V) {
   var table = Table<V>.new(3)
@@ -55,6 +59,7 @@ fn main() {
   use_table(Address.parse("10.0.0.1"), Address.parse("::1"))
   use_table(Route { interface: "a", gateway: none }, Route { interface: "b", gateway: none })
   use_table<List<Int>>([], [1])
+  use_table(Unprintable { id: 1 }, Unprintable { id: 2 })
 
   // A value of none is still an entry, and its addresses aren't gaps.
   use_table<Text?>(none, "west")
@@ -72,7 +77,7 @@ if grep '^Proved' release.log; then
 fi
 
 out/main > printed
-for _ in 1 2 3 4 5 6 7; do
+for _ in 1 2 3 4 5 6 7 8; do
   echo "[01*, 1**, 111] [00*] true"
   echo "[000] 5 true true true"
 done | diff - printed
