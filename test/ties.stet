@@ -1,0 +1,61 @@
+// Checks that a table with ties at every level compresses about as quickly as any other of its
+// size.
+
+import prefixes { Address, Prefix, Table }
+import u128 { U128 }
+
+// The most that a table may take, compared with as many adjacent hosts that all differ.
+const max_ratio = 2.0
+
+// A busy machine can hold up any call once, so only one that's slow in every run counts.
+const max_runs = 6
+
+// The prefix that starts at `number`, and has this many free bits.
+fn block_at(number: U128, free_bits: Int) -> Prefix {
+  address = Address.of_u128(128, number) else panic("any number fits the width")
+  Prefix.containing(address, 128 - free_bits) else panic("the length fits the width")
+}
+
+fn bit(place: Int) -> U128 { U128 { low: 1 }.shl(place) }
+
+// The first 2^bits hosts, whose values repeat after `period` of them.
+fn hosts(bits: Int, period: Int) -> Table<Text> {
+  var table = Table<Text>.new(128)
+  for index in 0..1 << bits {
+    table.insert(block_at(U128 { low: u64(index) }, 0), "hop {index % period}")
+  }
+
+  table
+}
+
+fn time_to_compress(table: Table<Text>) -> Duration {
+  start = Clock.monotonic()
+  compressed = table.compressed()
+  time = Clock.monotonic() - start
+  if compressed.size > table.size { panic("compressing made the table larger") }
+  time
+}
+
+fn check(name: Str, table: Table<Text>, all_different: Table<Text>) {
+  for _ in 0..max_runs {
+    (time, usual) = (time_to_compress(table), time_to_compress(all_different))
+    Console.print("{name}: {time.ms()} ms, and {usual.ms()} ms for hosts that all differ")
+    if time.float_seconds() <= max_ratio * usual.float_seconds() { return }
+  }
+
+  panic("compressing was too slow in every run")
+}
+
+// Two values tie among a million hosts, and at every level above them but the top.
+fn check_two_values() {
+  var table = hosts(20, 2)
+  for level in 20..128 {
+    table.insert(block_at(bit(level), level - 1), if level < 127 { "hop 0" } else { "hop 1" })
+    table.insert(block_at(bit(level).bit_or(bit(level - 1)), level - 1), "hop 1")
+  }
+
+  if table.size != 1_048_792 or table.compressed().size != 524_396 { panic("a size is wrong") }
+  check("two values", table, hosts(20, 1 << 20))
+}
+
+fn main() { check_two_values() }
