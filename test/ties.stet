@@ -2,6 +2,7 @@
 // size.
 
 import prefixes { Address, Prefix, Table }
+import random
 import u128 { U128 }
 
 // The most that a table may take, compared with as many adjacent hosts that all differ.
@@ -58,4 +59,49 @@ fn check_two_values() {
   check("two values", table, hosts(20, 1 << 20))
 }
 
-fn main() { check_two_values() }
+// What the block beside the hosts holds, at one of the levels above them. It has two of their
+// values, which keeps those tied, or else values of its own, which join the tie.
+type Stair = shared_values | one_new_value | four_new_values
+
+fn Stair.quarters(self, level: Int, last_value: Text) -> List<Text> {
+  match self {
+    :shared_values => ["hop 0", last_value, "hop 0", last_value]
+    :one_new_value => List.filled(4, "stair {level}")
+    :four_new_values => List.filled_by(4, quarter => "stair {level}.{quarter}")
+  }
+}
+
+// Hosts at a drawn place, under a drawn pattern of stairs. The top level settles the tie for a
+// value that seldom is a region's first choice.
+fn check_drawn_table(seed: u64) {
+  var rng = random.new(seed)
+  bits = 16
+  period = [2, 3, 256, 1 << bits][rng.below(4)]
+  pattern = List.filled_by(1 + rng.below(2), _ => Stair.all[rng.below(3)])
+  last_value = "hop {period - 1}"
+
+  var table = hosts(bits, period)
+  for level in bits..127 {
+    for quarter, value in pattern[level % pattern.size].quarters(level, last_value) {
+      start = bit(level).bit_or(U128 { low: u64(quarter) }.shl(level - 2))
+      table.insert(block_at(start, level - 2), value)
+    }
+  }
+
+  table.insert(block_at(bit(127), 127), last_value)
+
+  // Flipping bits swaps the halves at those levels.
+  flips = [u128.zero, u128.max_value, U128 { high: rng.next(), low: rng.next() }][rng.below(3)]
+  var moved = Table<Text>.new(128)
+  for entry in table.entries() {
+    start = entry.prefix.first().number.bit_xor(flips)
+    moved.insert(block_at(start, 128 - entry.prefix.length()), entry.value)
+  }
+
+  check("{period} values under {pattern}", moved, hosts(bits, 1 << bits))
+}
+
+fn main() {
+  for seed in 0..30 { check_drawn_table(u64(seed)) }
+  check_two_values()
+}
