@@ -199,6 +199,7 @@ that relies on the rules is proved again for your type of value. The prover can'
 - Parsing, printing, and converting to and from std's `addr`. test/printing.sh prints the results, and
   runs the demo, from a project that imports the package.
 - That the same answers always give the same runs, and the same entries the same plan.
+- That compressing a million routes in the layouts of test/full_router.stet takes one spare slot.
 - Which of a step's values `before()` and `after()` return. The claims about steps rely on those.
 - The failures' messages, and which width a `WrongWidth` calls the expected one.
 - That a program which imports the package can be released, with nothing of the package's to prove
@@ -210,7 +211,7 @@ that relies on the rules is proved again for your type of value. The prover can'
   `plan_to`, `apply` and `undo_steps`. They fail if a call gets about four to six times slower than it
   is on its slowest workload, compared with a job of std's that's timed in the same run. The other
   calls aren't timed. test/comparing.stet times `first_difference` against the runs, where entries repeat
-  the one above them.
+  the one above them, and test/ties.stet times `compressed` where values tie at every level.
 
 The table's tests also compare it with a slow model that shares none of its code (tests/model.tests).
 

@@ -30,7 +30,8 @@ internal fn compress<V: Owned + Copy + Key>(root: Trie<V>, region: Block) -> Tri
     }
   }
 
-  Plan.of(View.of(root, region)).0.build(region, none)
+  (plan, _) = Plan.of(View.of(root, region))
+  plan.build(region, none, plan.accepts(none))
 }
 
 // A plan keeps just one of its region's choices, and how to work out the rest. Keeping them all
@@ -40,6 +41,8 @@ type Plan<V: Owned + Copy + Key> {
   // The choice that the region states if it can't inherit one, or none if the region has a gap.
   best: read V?,
   shape: Shape<V>,
+  // The most plans that `accepts` may have to visit, including this one.
+  size: Size = 1,
 }
 
 type Shape<V: Owned + Copy + Key> =
@@ -102,7 +105,8 @@ fn Plan.of(view: View<V>) -> (Plan<V>, Choices<read V>) {
   (lower, lower_choices) = Plan.of(lower_view)
   (upper, upper_choices) = Plan.of(upper_view)
   (rule, choices) = merge(lower_choices, upper_choices)
-  (Plan { best: choices.first(), shape: :halves(rule, lower, upper) }, choices)
+  size = 1 + lower.size + upper.size
+  (Plan { best: choices.first(), shape: :halves(rule, lower, upper), size }, choices)
 }
 
 // The best choices for a region are those that suit both of its halves, or failing that, either.
@@ -133,8 +137,36 @@ fn Plan.accepts(self, answer: read V?) -> Bool {
   }
 }
 
-fn Plan.build(self, region: Block, inherited: read V?) -> Trie<V> {
+// Says whether each half accepts one of the region's own choices. Asking both would search the same
+// plans again at every level above them. Asking only the smaller searches each at most log n times.
+fn halves_accept<V: Owned + Copy + Key>(
+  rule: Rule,
+  lower: Plan<V>,
+  upper: Plan<V>,
+  choice: read V?,
+) -> (Bool, Bool) {
+  proved require rule.allows(lower, upper, choice)
+  claim result == (lower.is_choice(choice), upper.is_choice(choice))
+
+  match rule {
+    // No search from above goes past this rule, so these plans haven't been searched yet.
+    :best_alone => (lower.accepts(choice), upper.accepts(choice))
+    :both => (true, true)
+    :either => {
+      is_lower = if lower.size <= upper.size {
+        lower.accepts(choice)
+      } else {
+        not upper.accepts(choice)
+      }
+
+      (is_lower, not is_lower)
+    }
+  }
+}
+
+fn Plan.build(self, region: Block, inherited: read V?, is_accepted: Bool) -> Trie<V> {
   proved require @is_sound(region), inherited is none or @best is not none
+  proved require is_accepted == @is_choice(inherited)
   claim result.is_within(region) and result.count() == @entries(inherited)
   claim every address: U128 {
     if region.contains(address) {
@@ -159,20 +191,21 @@ fn Plan.build(self, region: Block, inherited: read V?) -> Trie<V> {
 
   claim terminates
 
-  own: read V? = if @accepts(inherited) { none } else { @best }
+  own: read V? = if is_accepted { none } else { @best }
   background = own else inherited
   match @shape {
     :flat => Trie.join(region, own, :empty, :empty)
-    :halves(_, lower, upper) => {
+    :halves(rule, lower, upper) => {
+      (lower_accepts, upper_accepts) = halves_accept(rule, lower, upper, background)
       Trie.join(
         region,
         own,
-        lower.build(region.lower(), background),
-        upper.build(region.upper(), background),
+        lower.build(region.lower(), background, lower_accepts),
+        upper.build(region.upper(), background, upper_accepts),
       )
     }
     :island(block, inner) => {
-      var built = inner.build(block, background)
+      var built = inner.build(block, background, inner.accepts(background))
       _ = built.fall_back_on(region, own)
       built
     }

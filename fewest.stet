@@ -54,11 +54,26 @@ spec fn Plan.is_best_for(self, lower: Plan<V>, upper: Plan<V>) -> Bool {
     }
 }
 
+// Whether the rule is right about which halves have this among their choices.
+spec fn Rule.allows<V: Owned + Copy + Key>(
+  self,
+  lower: Plan<V>,
+  upper: Plan<V>,
+  choice: V?,
+) -> Bool {
+  match self {
+    :best_alone => true
+    :both => lower.is_choice(choice) and upper.is_choice(choice)
+    :either => lower.is_choice(choice) != upper.is_choice(choice)
+  }
+}
+
 spec fn Plan.is_sound(self, region: Block) -> Bool {
   match @shape {
     :flat => true
-    :halves(_, lower, upper) => not region.is_single()
+    :halves(rule, lower, upper) => not region.is_single()
       and @is_best_for(lower, upper)
+      and rule.allows(lower, upper, @best)
       and lower.is_sound(region.lower())
       and upper.is_sound(region.upper())
     :island(block, inner) => is_far_inside(block, region)
