@@ -16,7 +16,8 @@ fn interleaved<V: Owned + Copy>(
 
   var steps = List<Step<V>>(), backlog = Backlog { ahead: late, passed: [] }
   for at, addition in take additions {
-    invariant is_in_stage_order(steps) and removes_promptly(steps) and are_all_led(steps)
+    // The steps so far are in order, none is lost, and any that's left may still come next.
+    invariant is_in_stage_order(steps) and removes_promptly(steps) and are_all_freed(steps)
     invariant every step: Step<V> {
       (is_among(step, steps) or backlog.holds(step))
         == (is_among(step, (old additions)[..at]) or is_among(step, old late))
@@ -37,7 +38,6 @@ fn interleaved<V: Owned + Copy>(
   }
 
   rest = backlog.into_list()
-  prove every step in rest { may_follow(steps, step) } by { prove is_among(step, rest) }
   proof stays_in_order(steps, rest)
   steps + rest
 }
@@ -114,12 +114,7 @@ fn pop_while<V: Owned + Copy>(
   claim not (steps.last() is some(step) and test(step))
 
   var popped = List<Step<V>>()
-  while steps.last() is some(step) and test(step) {
-    invariant is_moved(old steps, steps, popped)
-    invariant every earlier in popped { test(earlier) }
-
-    popped.push(steps.remove(steps.size - 1))
-  }
+  while steps.last() is some(step) and test(step) { popped.push(steps.remove(steps.size - 1)) }
 
   popped
 }
@@ -134,7 +129,7 @@ spec fn is_moved<V: Owned + Copy>(all: [Step<V>], left: [Step<V>], popped: [Step
 }
 
 // Whether each removal was freed by an earlier step.
-spec fn are_all_led<V: Owned + Copy>(steps: [Step<V>]) -> Bool {
+spec fn are_all_freed<V: Owned + Copy>(steps: [Step<V>]) -> Bool {
   every j in 0..steps.size {
     steps[j] is not :remove(_, _) or any k in 0..j { steps[k].frees(steps[j]) }
   }
@@ -148,7 +143,7 @@ spec fn may_follow<V: Owned + Copy>(steps: [Step<V>], next: Step<V>) -> Bool {
 }
 
 proof fn stays_in_order<V: Owned + Copy>(steps: [Step<V>], more: [Step<V>]) {
-  require is_in_stage_order(steps), removes_promptly(steps), are_all_led(steps)
+  require is_in_stage_order(steps), removes_promptly(steps), are_all_freed(steps)
   require is_in_stage_order(more), removes_promptly(more)
   require every step in more { may_follow(steps, step) }
   claim is_in_stage_order(steps + more) and removes_promptly(steps + more)
@@ -157,11 +152,8 @@ proof fn stays_in_order<V: Owned + Copy>(steps: [Step<V>], more: [Step<V>]) {
   prove every i in 0..all.size {
     every j in 0..i { is_in_turn(all, j, i) }
   } by {
-    if i < steps.size {
-      prove is_in_turn(steps, j, i)
-    } else if j >= steps.size {
-      prove is_in_turn(more, j - steps.size, i - steps.size)
-    } else {
+    // A later removal is outside the prefix that freed an earlier one, and so is on one side of it.
+    if j < steps.size <= i {
       prove may_follow(steps, all[i])
       prove every k in 0..j {
         if steps[k].frees(steps[j]) { steps[j].comes_before(all[i]) or all[i].precedes(all[k]) }
@@ -173,12 +165,12 @@ proof fn stays_in_order<V: Owned + Copy>(steps: [Step<V>], more: [Step<V>]) {
 }
 
 proof fn group_follows<V: Owned + Copy>(steps: [Step<V>], addition: Step<V>, freed: [Step<V>]) {
-  require is_in_stage_order(steps), removes_promptly(steps), are_all_led(steps)
+  require is_in_stage_order(steps), removes_promptly(steps), are_all_freed(steps)
   require addition is not :remove(_, _), may_follow(steps, addition), are_in_listed_order(freed)
   require every step in freed { addition.frees(step) and may_follow(steps, step) }
 
   spec longer = steps + [addition] + freed
-  claim is_in_stage_order(longer) and removes_promptly(longer) and are_all_led(longer)
+  claim is_in_stage_order(longer) and removes_promptly(longer) and are_all_freed(longer)
 
   stays_in_order(steps, [addition] + freed)
 }

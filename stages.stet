@@ -93,7 +93,6 @@ proof fn Table.rest_is_a_stage<V: Owned + Copy + Equal>(
   prove every step in late { has_step(rest, step.prefix()) } by { prove is_among(step, rest) }
   prove every prefix: Prefix { halfway.is_dealt_with(target, rest, prefix) } by {
     if prefix.width == @width { removals_are_complete(@trie, target, none, false, prefix) }
-    prove halfway.is_dealt_with(target, additions, prefix) or has_step(late, prefix)
   }
 }
 
@@ -316,7 +315,5 @@ proof fn growth_is_bounded<V: Owned + Copy>(steps: [Step<V>]) {
     split = min(count, first_addition(steps))
     prove growth(steps[..split]) == -split
     prove growth(steps[split..count]) <= steps[split..count].count(step => step is :add(_, _))
-    prove steps[split..count].count(step => step is :add(_, _)) <= adds
-    prove growth(steps[..count]) == growth(steps[..split]) + growth(steps[split..count])
   }
 }
