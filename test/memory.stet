@@ -117,17 +117,21 @@ fn large_entries(entries: List<Entry<Text>>) -> Int {
 
 type Kept = table(Table<Text>) | entries(List<Entry<Text>>) | steps(List<Step<Text>>)
 
-// Makes each call on each of three tables, and on each pair of them. Every even /24 under the large
+// Makes each call on each of four tables, and on each pair of them. Every even /24 under the large
 // value is east, so compressing gives that value to every odd one.
 fn check_spread_value() {
   var table = Table<Text>.new(32)
   table.insert(prefix_at(32, 0, 12), "x".repeat(large_value_size))
   for index in 0..spread_count { table.insert(prefix_at(32, index * 512, 24), "east") }
   spread = measured("compressed", () => table.compressed(), _ => spread_count)
-  var tables = [table, spread, Table<Text>.new(32)], kept = List<Kept>()
+
+  // With these as its target, a plan has to keep the odd /24s until the end.
+  var hosts = Table<Text>.new(32)
+  for index in 0..spread_count { hosts.insert(prefix_at(32, index * 512 + 256, 32), "west") }
+  var tables = [table, spread, Table<Text>.new(32), hosts], kept = List<Kept>()
 
   for start in tables {
-    copies = if start.size > 0 { spread_count } else { 0 }
+    copies = if start.first_difference(table) is none { spread_count } else { 0 }
     kept.push(:table(measured("compressed", () => start.compressed(), _ => copies)))
     kept.push(:entries(measured("entries", () => start.entries(), large_entries)))
     _ = measured("gaps", () => start.gaps(), _ => 0)
