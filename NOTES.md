@@ -35,8 +35,7 @@
 17. When a plan makes its first add or change, no removal is left that it could have made in that
     step's place without breaking rule 12.
 18. A plan's peak is the most entries that it really holds, including the start and the end. That's
-    never more than the old entries plus the adds, less the removals that it begins with, unless the
-    old entries alone are more.
+    never more than it would be if every removal after the first add or change waited until the end.
 19. No add or change is made while an entry that is to go remains inside an earlier one.
 
 ## Other rules
