@@ -50,6 +50,13 @@ test "text prints as it was read" {
   expect "{Prefix.parse(text)}" == text
 }
 
+test "another spelling prints in the usual one" {
+  expect "{Prefix.parse("2001:DB8:0:0::/32")}" == "2001:db8::/32"
+
+  in_bits = Prefix.parse("00001010".pad_end(32, '*'))
+  expect in_bits == Prefix.parse("10.0.0.0/8") and "{in_bits}" == "10.0.0.0/8"
+}
+
 test "any address or prefix reads back" (width: Width, number: U128, length: u8) {
   address = try Address.of_u128(width, number.shr(128 - width))
   expect Address.parse("{address}") == address and Address.parse(address.bits()) == address

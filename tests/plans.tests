@@ -180,6 +180,42 @@ test "a change frees the entries inside it too, and can be undone after they've 
   ]
 }
 
+test "a plan may have all three parts, and planning again partway gives the rest of it" {
+  var table = table_of(3, "0** a, 100 b, 101 b, 111 z")
+  target = table_of(3, "00* a, 010 a, 10* b")
+  plan = table.plan_to(target)
+  expect plan == Plan {
+    steps: [
+      :remove(Prefix.parse("111"), "z"),
+      :add(Prefix.parse("10*"), "b"),
+      :remove(Prefix.parse("100"), "b"),
+      :remove(Prefix.parse("101"), "b"),
+      :add(Prefix.parse("010"), "a"),
+      :add(Prefix.parse("00*"), "a"),
+      :remove(Prefix.parse("0**"), "a"),
+    ],
+    peak: 4,
+  }
+
+  table.apply(plan.steps[..2])
+  expect table.entries() == table_of(3, "0** a, 10* b, 100 b, 101 b").entries()
+  expect table.plan_to(target) == Plan { steps: plan.steps[2..], peak: 4 }
+}
+
+test "an entry inside two new ones goes after the inner one" {
+  expect table_of(3, "000 a, 001 a, 010 b, 011 b").plan_to(table_of(3, "0** b, 00* a")) == Plan {
+    steps: [
+      :add(Prefix.parse("00*"), "a"),
+      :remove(Prefix.parse("000"), "a"),
+      :remove(Prefix.parse("001"), "a"),
+      :add(Prefix.parse("0**"), "b"),
+      :remove(Prefix.parse("010"), "b"),
+      :remove(Prefix.parse("011"), "b"),
+    ],
+    peak: 5,
+  }
+}
+
 test "the plan finds the only safe order" {
   expect table_of(3, "0** a, 00* b, 000 c").plan_to(table_of(3, "0** d, 01* a")) == Plan {
     steps: [
@@ -319,4 +355,12 @@ test "NaN agrees with nothing, so a step that expects it never fits" {
 
   plan = table.plan_to(table)
   expect table.apply(plan.steps) fails Misfit { position: 0, .. }
+}
+
+test "0.0 and -0.0 are the same answer, so a plan leaves one in the other's place" {
+  var table = Table<F64>.new(1), target = Table<F64>.new(1)
+  table.insert(Prefix.parse("1"), 0.0)
+  target.insert(Prefix.parse("1"), -0.0)
+  expect table.first_difference(target) is none and table.changes_to(target).is_empty()
+  expect table.plan_to(target) == Plan { steps: [], peak: 1 }
 }

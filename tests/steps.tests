@@ -135,3 +135,11 @@ test "steps of another width are refused, even after one that doesn't fit" {
   expect table.entries() == table_of(3, "0** a, 00* b, 000 c").entries()
   expect undo_steps(steps) fails WrongWidth { expected: 3, found: 4 }
 }
+
+test "a step that adds NaN can't be undone" {
+  var table = Table<F64>.new(1)
+  steps: List<Step<F64>> = [:add(Prefix.parse("1"), 0.0 / 0.0)]
+  table.apply(steps)
+  expect table.apply(undo_steps(steps)) fails Misfit { position: 0, .. }
+  expect table.size == 1 and table.get(Prefix.parse("1")) is some(value) and value.is_nan()
+}
