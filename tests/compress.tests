@@ -1,42 +1,45 @@
-import prefixes { Prefix, Table }
+import prefixes { Prefix, Table, Width }
 import random
 import ./model {
   Color, Leading, Model, Window, all_addresses, all_prefixes, answer, fewest_entries, model_of,
-  model_width, windows,
+  model_width, table_of, windows,
 }
 
-fn table_of(entries: [(Str, Str)]) -> Table<Text> {
-  var table = Table<Text>.new(Prefix.parse(entries[0].0).width)
-  for (prefix, value) in entries { table.insert(Prefix.parse(prefix), value) }
-  table
-}
-
-fn compress(entries: [(Str, Str)]) -> Text {
-  table_of(entries).compressed().entries().map(entry => "{entry.prefix}={entry.value}").join(" ")
+// Takes and returns entries as text, such as "0** a, 00* b".
+fn compress(width: Width, entries: Str) -> Text {
+  compressed = table_of(width, entries).compressed()
+  compressed.entries().map(entry => "{entry.prefix} {entry.value}").join(", ")
 }
 
 test "the common value is stated broadly, and the other is an exception" {
-  expect compress([("00", "a"), ("01", "b"), ("10", "a"), ("11", "a")]) == "**=a 01=b"
-  expect compress([("**", "b"), ("00", "a"), ("1*", "a")]) == "**=a 01=b"
+  expect compress(2, "00 a, 01 b, 10 a, 11 a") == "** a, 01 b"
+  expect compress(2, "** b, 00 a, 1* a") == "** a, 01 b"
 }
 
-test "no entry reaches over a gap" {
-  expect compress([("00", "a"), ("10", "a"), ("11", "a")]) == "00=a 1*=a"
+test "no entry reaches over a gap" { expect compress(2, "00 a, 10 a, 11 a") == "00 a, 1* a" }
+
+test "a default that means reject lets an entry reach over what was a gap" {
+  entries = "00* a, 010 a, 1** a"
+  expect compress(3, entries) == entries
+  expect table_of(3, entries).compressed().gaps() == [Prefix.parse("011")]
+
+  expect compress(3, "{entries}, *** reject") == "*** a, 011 reject"
+  expect table_of(3, "{entries}, *** reject").compressed().gaps().is_empty()
 }
 
 test "an entry that's hidden or repeats its parent is dropped" {
-  expect compress([("*", "hidden"), ("0", "a"), ("1", "a")]) == "*=a"
-  expect compress([("::/0", "a"), ("::1/128", "a"), ("::5/128", "b")]) == "::/0=a ::5/128=b"
+  expect compress(1, "* hidden, 0 a, 1 a") == "* a"
+  expect compress(128, "::/0 a, ::1/128 a, ::5/128 b") == "::/0 a, ::5/128 b"
 }
 
 test "a table that can't shrink may still be rewritten" {
-  rewritten = "10.0.0.0/23=east 10.0.1.0/24=west"
-  expect compress([("10.0.0.0/24", "east"), ("10.0.1.0/24", "west")]) == rewritten
-  expect compress([("10.0.0.0/23", "west"), ("10.0.0.0/24", "east")]) == rewritten
+  rewritten = "10.0.0.0/23 east, 10.0.1.0/24 west"
+  expect compress(32, "10.0.0.0/24 east, 10.0.1.0/24 west") == rewritten
+  expect compress(32, "10.0.0.0/23 west, 10.0.0.0/24 east") == rewritten
 }
 
 test "a broad entry's value may end up in all but one of the entries" {
-  var table = table_of([("10.0.0.0/8", "broad")])
+  var table = table_of(32, "10.0.0.0/8 broad")
   for number in 0..1 << 16 by 2 {
     table.insert(Prefix.parse("10.{number / 256}.{number % 256}.0/24"), "east")
   }
