@@ -1,5 +1,11 @@
 // The answers that a region would best inherit from the entries above it. With any of them, the
 // region needs its fewest entries. With any other it needs just one more, for the whole region.
+//
+// The order of a region's choices breaks ties, since a region that needs an entry states the first.
+// Any order would give as few entries, but another would change users' compressed tables. It's:
+// - If the halves share choices, those in the lower half's order (`intersection`).
+// - If not, those of the half that has more, and then the other's. If they have as many, the lower
+//   half's come first (`union`).
 
 // V needn't be Owned. Compression makes it a borrow of one of the table's values.
 pub type Choices<V: Copy + Key> =
@@ -25,7 +31,7 @@ pub fn Choices.accepts(self, answer: V?) -> Bool {
   }
 }
 
-// The choice to state, if the region can't inherit one.
+// The choice to state, if the region can't inherit one. This is where a tie is broken.
 pub fn Choices.first(self) -> V? {
   claim @accepts(result)
 
@@ -48,6 +54,7 @@ pub fn Choices.overlaps(self, other: Choices<V>) -> Bool {
   }
 }
 
+// Keeps this one's order, which breaks ties. So call it on the lower half's choices.
 internal fn Choices.intersection(take self, take other: Choices<V>) -> Choices<V> {
   proved require @overlaps(other)
   claim result is not :has_gap
@@ -60,6 +67,8 @@ internal fn Choices.intersection(take self, take other: Choices<V>) -> Choices<V
   :several(Several { values: a.values.intersection(b.values) })
 }
 
+// Begins with the larger set, or with this one if they're as large. That order breaks ties, so call
+// it on the lower half's choices.
 internal fn Choices.union(take self, take other: Choices<V>) -> Choices<V> {
   proved require self is not :has_gap, other is not :has_gap
   claim result is not :has_gap
@@ -67,7 +76,7 @@ internal fn Choices.union(take self, take other: Choices<V>) -> Choices<V> {
     result.accepts(value) == ((old self).accepts(value) or (old other).accepts(value))
   }
 
-  // Adding the smaller set to the larger means that no value is added more than log n times.
+  // Starting from the larger set also means that no value is added more than log n times.
   a = @into_set()
   b = other.into_set()
   :several(Several { values: if a.size >= b.size { a.union(b) } else { b.union(a) } })

@@ -110,6 +110,7 @@ fn Plan.of(view: View<V>) -> (Plan<V>, Choices<read V>) {
 }
 
 // The best choices for a region are those that suit both of its halves, or failing that, either.
+// Swapping the halves would break ties differently (see choices.stet).
 fn merge<V: Owned + Copy + Key>(
   take lower: Choices<read V>,
   take upper: Choices<read V>,

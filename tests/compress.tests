@@ -2,7 +2,7 @@ import prefixes { Prefix, Table, Width }
 import random
 import ./model {
   Color, Leading, Model, Window, all_addresses, all_prefixes, answer, fewest_entries, model_of,
-  model_width, table_of, windows,
+  model_width, picked_entries, table_of, windows,
 }
 
 // Takes and returns entries as text, such as "0** a, 00* b".
@@ -32,6 +32,17 @@ test "an entry that's hidden or repeats its parent is dropped" {
   expect compress(128, "::/0 a, ::1/128 a, ::5/128 b") == "::/0 a, ::5/128 b"
 }
 
+test "a tie goes to the half with more choices, or else to the lower half" {
+  expect compress(2, "0* a, 10 b, 11 c") == "** b, 0* a, 11 c"
+  expect compress(2, "00 a, 01 b, 1* c") == "** a, 01 b, 1* c"
+  expect compress(2, "00 a, 01 b, 10 c, 11 d") == "** a, 01 b, 1* c, 11 d"
+}
+
+test "a tie among the choices that both halves have goes by the lower half's order" {
+  expect compress(2, "00 a, 01 b, 10 b, 11 a") == "** a, 01 b, 10 b"
+  expect compress(3, "000 a, 001 b, 01* c, 10* b, 11* a") == "*** a, 001 b, 01* c, 10* b"
+}
+
 test "a table that can't shrink may still be rewritten" {
   rewritten = "10.0.0.0/23 east, 10.0.1.0/24 west"
   expect compress(32, "10.0.0.0/24 east, 10.0.1.0/24 west") == rewritten
@@ -53,6 +64,7 @@ test "an empty table stays empty" { expect Table<Int>.new(32).compressed().size 
 fn expect_best(model: Model, window: Window) {
   compressed = window.table(model).compressed()
   expect compressed.size == fewest_entries(model)
+  expect compressed.entries() == window.table(picked_entries(model)).entries()
   for bits in all_addresses() {
     expect compressed.lookup(window.prefix(bits).first()) == answer(model, bits)
   }

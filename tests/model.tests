@@ -99,6 +99,30 @@ fn fewest_under(model: Model, bits: Str, width: Size) -> List<Int?> {
   below.map(count => (with_own_entry + [count].filter_map(each => each)).min())
 }
 
+// The entries that compressing picks, by the rule in NOTES.md for breaking ties.
+pub fn picked_entries(model: Model) -> Model {
+  var picked = Model()
+  for bits in all_prefixes() {
+    equally_good = listed_values(model, bits)
+    if not equally_good.has(answer(picked, bits)) and equally_good[0] is some(color) {
+      picked[bits] = color
+    }
+  }
+
+  picked
+}
+
+// The values that would serve a prefix equally well. If it has a gap, that's just none.
+fn listed_values(model: Model, bits: Str) -> List<Color?> {
+  if bits.size == model_width { return [answer(model, bits)] }
+
+  (lower, upper) = (listed_values(model, "{bits}0"), listed_values(model, "{bits}1"))
+  if lower.has(none) or upper.has(none) { return [none] }
+  shared = lower.filter(value => upper.has(value))
+  if not shared.is_empty() { return shared }
+  if upper.size > lower.size { upper + lower } else { lower + upper }
+}
+
 // A table for a worked case, from text such as "0** a, 00* b".
 pub fn table_of(width: Width, entries: Str) -> Table<Text> {
   var table = Table<Text>.new(width)
