@@ -211,7 +211,7 @@ that relies on the rules is proved again for your type of value. The prover can'
   `plan_to`, `apply` and `undo_steps`. They fail if a call gets about four to six times slower than it
   is on its slowest workload, compared with a job of std's that's timed in the same run. The other
   calls aren't timed. test/comparing.stet times `first_difference` against the runs, where entries repeat
-  the one above them, and test/ties.stet times `compressed` where values tie at every level.
+  the one above them, and test/compressing.stet times `compressed` where values tie at every level.
 
 The table's tests also compare it with a slow model that shares none of its code (tests/model.tests).
 

@@ -2,10 +2,10 @@
 // (Draves, King, Venkatachary and Zill, "Constructing Optimal IP Routing Tables", 1999), with the
 // added rule that no entry may cover a gap.
 //
-// The first pass goes up from the smallest regions, and plans which answers each would best
+// The first pass goes up from the smallest regions, and outlines which answers each would best
 // inherit. The second goes down, and gives a region an entry only if it inherits none of those.
 
-part fewest, ties
+part fewest, answers_alone
 
 import u128 { U128 }
 import ./blocks { Block }
@@ -19,7 +19,7 @@ internal fn compress<V: Owned + Copy + Key>(root: Trie<V>, region: Block) -> Tri
   claim every rival: Trie<V> {
     if rival.is_within(region) and rival.agrees_in(region, root) { rival.count() >= result.count() }
   } by {
-    no_rival_is_smaller(Plan.of(View.of(root, region)).0, View.of(rival, region))
+    no_rival_is_smaller(Outline.of(View.of(root, region)).0, View.of(rival, region))
   }
 
   claim every table: Trie<V> {
@@ -30,57 +30,57 @@ internal fn compress<V: Owned + Copy + Key>(root: Trie<V>, region: Block) -> Tri
     }
   }
 
-  (plan, _) = Plan.of(View.of(root, region))
-  plan.build(region, none, plan.accepts(none))
+  (outline, _) = Outline.of(View.of(root, region))
+  outline.build(region, none, outline.accepts(none))
 }
 
-// A plan keeps just one of its region's choices, and how to work out the rest. Keeping them all
+// An outline keeps just one of its region's choices, and how to work out the rest. Keeping them all
 // would store a value once for each level above it, which can take gigabytes. It borrows that
 // choice from the trie, since a broad entry's value may be the choice of every region under it.
-type Plan<V: Owned + Copy + Key> {
+type Outline<V: Owned + Copy + Key> {
   // The choice that the region states if it can't inherit one, or none if the region has a gap.
   best: read V?,
   shape: Shape<V>,
-  // The most plans that `accepts` may have to visit, including this one.
+  // The most outlines that `accepts` may have to visit, including this one.
   size: Size = 1,
 }
 
 type Shape<V: Owned + Copy + Key> =
   // The whole region has the answer `best`.
   | flat
-  | halves(Rule, Plan<V>, Plan<V>)
+  | halves(Rule, Outline<V>, Outline<V>)
   // The region is flat, apart from one block that's at least two levels down. The two or more flat
-  // halves on the way outvote that block, so those levels need no plans. This keeps the plan as
-  // small as the trie, however wide the addresses are.
-  | island(Block, Plan<V>)
+  // halves on the way outvote that block, so those levels need no outlines. This keeps the outline
+  // as small as the trie, however wide the addresses are.
+  | island(Block, Outline<V>)
 
 // A region's choices are `best` alone, or those of both of its halves, or those of either.
 type Rule = best_alone | both | either
 
-// Returns the plan for the view's region, and all of that region's choices.
-fn Plan.of(view: View<V>) -> (Plan<V>, Choices<read V>) {
-  spec plan = result.0
-  claim plan.is_sound(view.region) and plan.has_choices(result.1)
-  claim view.inherited is none or plan.best is not none
+// Returns the outline for the view's region, and all of that region's choices.
+fn Outline.of(view: View<V>) -> (Outline<V>, Choices<read V>) {
+  spec outline = result.0
+  claim outline.is_sound(view.region) and outline.has_choices(result.1)
+  claim view.inherited is none or outline.best is not none
   claim every address: U128 {
     if view.region.contains(address) {
-      identical(plan.answer(view.region, address), view.answer(address))
+      identical(outline.answer(view.region, address), view.answer(address))
     }
   }
 
   claim every table: Trie<V> {
-    if sees(view, table) {
-      plan.is_plain(table, view.region)
+    if is_view_of(view, table) {
+      outline.is_plain(table, view.region)
         and identical(some(result.1), plain_choices(table, view.region))
     }
   } by {
-    if sees(view, table) {
+    if is_view_of(view, table) {
       if view.is_flat() {
         flat_choices(table, view.region, view.background())
-      } else if plan.shape is :island(block, _) {
+      } else if outline.shape is :island(block, _) {
         island_choices(table, view.region, block, view.inherited)
       } else {
-        prove sees(view.halves().0, table) and sees(view.halves().1, table)
+        prove is_view_of(view.halves().0, table) and is_view_of(view.halves().1, table)
       }
     }
   }
@@ -89,24 +89,24 @@ fn Plan.of(view: View<V>) -> (Plan<V>, Choices<read V>) {
   decreases view.region.size()
 
   if view.is_flat() {
-    return (Plan { best: view.background(), shape: :flat }, Choices.only(view.background()))
+    return (Outline { best: view.background(), shape: :flat }, Choices.only(view.background()))
   }
 
   if view.top is some(node) and is_far_inside(node.block, view.region) {
     // allow(deep-input): a block can be halved at most 128 times.
-    (inner, _) = Plan.of(view.narrowed())
+    (inner, _) = Outline.of(view.narrowed())
     return (
-      Plan { best: view.inherited, shape: :island(node.block, inner) },
+      Outline { best: view.inherited, shape: :island(node.block, inner) },
       Choices.only(view.inherited),
     )
   }
 
   (lower_view, upper_view) = view.halves()
-  (lower, lower_choices) = Plan.of(lower_view)
-  (upper, upper_choices) = Plan.of(upper_view)
+  (lower, lower_choices) = Outline.of(lower_view)
+  (upper, upper_choices) = Outline.of(upper_view)
   (rule, choices) = merge(lower_choices, upper_choices)
   size = 1 + lower.size + upper.size
-  (Plan { best: choices.first(), shape: :halves(rule, lower, upper), size }, choices)
+  (Outline { best: choices.first(), shape: :halves(rule, lower, upper), size }, choices)
 }
 
 // The best choices for a region are those that suit both of its halves, or failing that, either.
@@ -127,7 +127,7 @@ fn is_far_inside(block: Block, region: Block) -> Bool {
 }
 
 // Whether an answer is one of the region's choices.
-fn Plan.accepts(self, answer: read V?) -> Bool {
+fn Outline.accepts(self, answer: read V?) -> Bool {
   claim result == @is_choice(answer)
   claim terminates
 
@@ -139,18 +139,19 @@ fn Plan.accepts(self, answer: read V?) -> Bool {
 }
 
 // Says whether each half accepts one of the region's own choices. Asking both would search the same
-// plans again at every level above them. Asking only the smaller searches each at most log n times.
+// outlines again at every level above them. Asking only the smaller searches each at most log n
+// times.
 fn halves_accept<V: Owned + Copy + Key>(
   rule: Rule,
-  lower: Plan<V>,
-  upper: Plan<V>,
+  lower: Outline<V>,
+  upper: Outline<V>,
   choice: read V?,
 ) -> (Bool, Bool) {
   proved require rule.allows(lower, upper, choice)
   claim result == (lower.is_choice(choice), upper.is_choice(choice))
 
   match rule {
-    // No search from above goes past this rule, so these plans haven't been searched yet.
+    // No search from above goes past this rule, so these outlines haven't been searched yet.
     :best_alone => (lower.accepts(choice), upper.accepts(choice))
     :both => (true, true)
     :either => {
@@ -165,7 +166,7 @@ fn halves_accept<V: Owned + Copy + Key>(
   }
 }
 
-fn Plan.build(self, region: Block, inherited: read V?, is_accepted: Bool) -> Trie<V> {
+fn Outline.build(self, region: Block, inherited: read V?, is_accepted: Bool) -> Trie<V> {
   proved require @is_sound(region), inherited is none or @best is not none
   proved require is_accepted == @is_choice(inherited)
   claim result.is_within(region) and result.count() == @entries(inherited)

@@ -1,9 +1,9 @@
-// What a plan means, and the proof that no trie with its answers has fewer entries than it builds.
-// A "rival" is any such trie, seen from the plan's region, whatever it inherits there.
+// What an outline means, and the proof that no trie with its answers has fewer entries than it
+// builds. A "rival" is any such trie, seen from the outline's region, whatever it inherits there.
 
 part of compression
 
-spec fn Plan.answer(self, region: Block, address: U128) -> V? {
+spec fn Outline.answer(self, region: Block, address: U128) -> V? {
   match @shape {
     :flat => @best
     :halves(_, lower, upper) => if region.lower().contains(address) {
@@ -19,7 +19,7 @@ spec fn Plan.answer(self, region: Block, address: U128) -> V? {
   }
 }
 
-spec fn Plan.is_choice(self, answer: V?) -> Bool {
+spec fn Outline.is_choice(self, answer: V?) -> Bool {
   answer == @best or match @shape {
     :halves(:both, lower, upper) => lower.is_choice(answer) and upper.is_choice(answer)
     :halves(:either, lower, upper) => lower.is_choice(answer) or upper.is_choice(answer)
@@ -27,17 +27,17 @@ spec fn Plan.is_choice(self, answer: V?) -> Bool {
   }
 }
 
-spec fn Plan.has_choices(self, choices: Choices<read V>) -> Bool {
+spec fn Outline.has_choices(self, choices: Choices<read V>) -> Bool {
   (@best is none) == (choices is :has_gap)
     and @is_choice(none) == (@best is none)
     and every value: V { @is_choice(value) == choices.accepts(value) }
 }
 
 // The extra entries that the region needs if it inherits this answer.
-spec fn Plan.penalty(self, inherited: V?) -> Int { Int(not @is_choice(inherited)) }
+spec fn Outline.penalty(self, inherited: V?) -> Int { Int(not @is_choice(inherited)) }
 
-// Whether the plan's choices are the answers that cost its two halves the least between them.
-spec fn Plan.is_best_for(self, lower: Plan<V>, upper: Plan<V>) -> Bool {
+// Whether the outline's choices are the answers that cost its two halves the least between them.
+spec fn Outline.is_best_for(self, lower: Outline<V>, upper: Outline<V>) -> Bool {
   if lower.best is none or upper.best is none {
     return @best is none and @shape is :halves(:best_alone, _, _)
   }
@@ -57,8 +57,8 @@ spec fn Plan.is_best_for(self, lower: Plan<V>, upper: Plan<V>) -> Bool {
 // Whether the rule is right about which halves have this among their choices.
 spec fn Rule.allows<V: Owned + Copy + Key>(
   self,
-  lower: Plan<V>,
-  upper: Plan<V>,
+  lower: Outline<V>,
+  upper: Outline<V>,
   choice: V?,
 ) -> Bool {
   match self {
@@ -68,7 +68,7 @@ spec fn Rule.allows<V: Owned + Copy + Key>(
   }
 }
 
-spec fn Plan.is_sound(self, region: Block) -> Bool {
+spec fn Outline.is_sound(self, region: Block) -> Bool {
   match @shape {
     :flat => true
     :halves(rule, lower, upper) => not region.is_single()
@@ -82,8 +82,8 @@ spec fn Plan.is_sound(self, region: Block) -> Bool {
   }
 }
 
-// The entries that a plan builds below its region's own.
-spec fn Plan.cost(self) -> Int {
+// The entries that an outline builds below its region's own.
+spec fn Outline.cost(self) -> Int {
   claim result >= 0
 
   match @shape {
@@ -94,31 +94,31 @@ spec fn Plan.cost(self) -> Int {
   }
 }
 
-// All the entries that a plan builds, given what its region inherits.
-spec fn Plan.entries(self, inherited: V?) -> Int { @cost() + @penalty(inherited) }
+// All the entries that an outline builds, given what its region inherits.
+spec fn Outline.entries(self, inherited: V?) -> Int { @cost() + @penalty(inherited) }
 
-proof fn no_rival_is_smaller<V: Owned + Copy + Key>(plan: Plan<V>, rival: View<V>) {
-  require plan.is_sound(rival.region)
+proof fn no_rival_is_smaller<V: Owned + Copy + Key>(outline: Outline<V>, rival: View<V>) {
+  require outline.is_sound(rival.region)
   require every address: U128 {
     if rival.region.contains(address) {
-      identical(rival.answer(address), plan.answer(rival.region, address))
+      identical(rival.answer(address), outline.answer(rival.region, address))
     }
   }
 
   decreases (rival.region.size(), 1)
-  claim rival.count() >= plan.entries(rival.inherited)
-  claim if plan.best is none { rival.background() is none }
+  claim rival.count() >= outline.entries(rival.inherited)
+  claim if outline.best is none { rival.background() is none }
 
-  if plan.shape is :flat { flat_rival(plan.best, rival) }
+  if outline.shape is :flat { flat_rival(outline.best, rival) }
 
   // Whatever the rival hands down to its halves costs them at least what the best choice does. It
   // costs more if it isn't one of the choices, and takes an entry if it wasn't inherited.
-  if plan.shape is :halves(_, lower, upper) {
+  if outline.shape is :halves(_, lower, upper) {
     no_rival_is_smaller(lower, rival.halves().0)
     no_rival_is_smaller(upper, rival.halves().1)
   }
 
-  if plan.shape is :island(block, inner) { island_rival(plan.best, block, inner, rival) }
+  if outline.shape is :island(block, inner) { island_rival(outline.best, block, inner, rival) }
 }
 
 // A region with one answer needs an entry unless it inherits that answer.
@@ -137,7 +137,7 @@ proof fn flat_rival<V: Owned + Copy + Key>(answer: V?, rival: View<V>) {
 proof fn island_rival<V: Owned + Copy + Key>(
   sea: V?,
   block: Block,
-  inner: Plan<V>,
+  inner: Outline<V>,
   rival: View<V>,
 ) {
   require rival.region.covers(block), rival.region != block, inner.is_sound(block)

@@ -16,7 +16,7 @@ fn list_removals<V: Owned + Copy + Equal>(
   around: Stretch<V>,
   fallback: read V?,
 ) {
-  proved require held.is_within(space(target.width)), sees(around, target.trie)
+  proved require held.is_within(space(target.width)), is_stretch_of(around, target.trie)
   proved require if held is :node(top) {
     around.first <= top.block.first and top.block.last <= around.last
   }
@@ -46,7 +46,7 @@ fn list_removals<V: Owned + Copy + Equal>(
   list_removals(edit early, edit late, node.upper, target, wanted, background)
 }
 
-spec fn sees<V: Owned + Copy>(stretch: Stretch<V>, target: Trie<V>) -> Bool {
+spec fn is_stretch_of<V: Owned + Copy>(stretch: Stretch<V>, target: Trie<V>) -> Bool {
   every address: U128 {
     if stretch.first <= address <= stretch.last {
       identical(stretch.answer(address), target.answer(address))

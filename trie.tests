@@ -9,9 +9,9 @@ fn Trie.has_no_idle_node(self) -> Bool {
 
 type Action = insert | remove | carve
 
-test "every node holds an entry or joins two others" (steps: List<(Action, u8, u8)>) {
+test "every node holds an entry or joins two others" (actions: List<(Action, u8, u8)>) {
   var trie = Trie<Int>.empty
-  for (action, address, free_bits) in steps {
+  for (action, address, free_bits) in actions {
     block = Block.around(U128 { low: address % 16 }, free_bits % 5)
     match action {
       :insert => _ = trie.insert(block, 0)

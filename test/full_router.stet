@@ -1,7 +1,7 @@
 // Checks that a router with a million routes can be compressed with one spare slot.
 
 import prefixes { Address, Prefix, Table }
-import ./timing { Step, Stopwatch }
+import ./timing { Call, Stopwatch }
 
 const route_count = 1_000_000
 

@@ -2,10 +2,10 @@
 
 import prefixes { Entry }
 import random
-import ./timing { Step, Stopwatch, Workload }
+import ./timing { Call, Stopwatch, Workload }
 
-// Returns the steps that were over their limits.
-fn run(workload: Workload, count: Size) -> List<Step> {
+// Returns the calls that were over their limits.
+fn run(workload: Workload, count: Size) -> List<Call> {
   var rng = random.new(1), entries = List<Entry<Text>>()
   for index in 0..count { entries.push(workload.entry(index, edit rng)) }
 

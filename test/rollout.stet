@@ -2,7 +2,7 @@
 
 import prefixes { Entry, Prefix, Table, undo_steps }
 import random
-import ./timing { Step, Stopwatch, Workload }
+import ./timing { Call, Stopwatch, Workload }
 
 // A table without the default, in which a quarter of the entries are kept, a quarter have another
 // value, and half have made way for new ones.
@@ -19,8 +19,8 @@ fn successor(workload: Workload, entries: [Entry<Text>], edit rng: random.Rng) -
   table
 }
 
-// Returns the steps that were over their limits.
-fn run(workload: Workload, count: Size) -> List<Step> {
+// Returns the calls that were over their limits.
+fn run(workload: Workload, count: Size) -> List<Call> {
   var rng = random.new(1), entries = List<Entry<Text>>()
   for index in 0..count { entries.push(workload.entry(index, edit rng)) }
   table = workload.table(entries)

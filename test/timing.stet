@@ -1,5 +1,5 @@
 // What the timed scripts share: large tables, and limits on the time that each call takes on them.
-// A script takes the number of entries. By default that's 100,000, so that a slow step fails early,
+// A script takes the number of entries. By default that's 100,000, so that a slow call fails early,
 // and then a million, which is about the size of the Internet's IPv4 routing table.
 
 import prefixes { Address, Entry, Prefix, Table }
@@ -42,8 +42,8 @@ pub fn Workload.table(self, entries: [Entry<Text>]) -> Table<Text> {
 }
 
 // Times are counted in yardsticks, so that the limits suit a machine of any speed. Each limit is
-// three or four times what the step takes on its slowest workload.
-pub table Step | limit: F64 {
+// three or four times what the call takes on its slowest workload.
+pub table Call | limit: F64 {
   insert       | 35.0
   compress     | 40.0
   compare      | 10.0
@@ -74,7 +74,7 @@ fn yardstick(count: Size) -> Duration {
 pub type Stopwatch {
   yardstick: Duration,
   start: MonotonicTime,
-  pub readonly too_slow: List<Step> = [],
+  pub readonly too_slow: List<Call> = [],
 }
 
 pub fn Stopwatch.new(count: Size) -> Stopwatch {
@@ -83,39 +83,39 @@ pub fn Stopwatch.new(count: Size) -> Stopwatch {
 
 pub fn Stopwatch.restart(edit self) { @start = Clock.monotonic() }
 
-pub fn Stopwatch.lap(edit self, step: Step, detail: Str) {
+pub fn Stopwatch.lap(edit self, call: Call, detail: Str) {
   time = Clock.monotonic() - @start
   yardsticks = time.float_seconds() / @yardstick.float_seconds()
   Console.print(
-    "  {step.name} {detail}: {time.ms()} ms, {yardsticks.to_fixed(2)} of {step.limit} yardsticks"
+    "  {call.name} {detail}: {time.ms()} ms, {yardsticks.to_fixed(2)} of {call.limit} yardsticks"
   )
-  if yardsticks > step.limit { @too_slow.push(step) }
+  if yardsticks > call.limit { @too_slow.push(call) }
   @restart()
 }
 
-// A busy machine can hold up any step once, so only one that's slow in every run counts.
+// A busy machine can hold up any call once, so only one that's slow in every run counts.
 const max_runs = 4
 
 // A smaller table is done too soon to judge its times.
 const min_timed_count = 100_000
 
-// `run` returns the steps that were over their limits.
-pub fn check<E>(name: Str, count: Size, run: fn() -> List<Step> fails E) {
+// `run` returns the calls that were over their limits.
+pub fn check<E>(name: Str, count: Size, run: fn() -> List<Call> fails E) {
   var too_slow = run()
   if count < min_timed_count { return }
 
   for _ in 1..max_runs {
     if too_slow.is_empty() { return }
     again = run()
-    too_slow.retain(step => again.has(step))
+    too_slow.retain(call => again.has(call))
   }
 
   if too_slow.is_empty() { return }
   Console.print("Too slow on {count} {name}: {too_slow}")
-  panic("a step was over its limit in every run")
+  panic("a call was over its limit in every run")
 }
 
-pub fn check_all<E>(run: fn(Workload, Size) -> List<Step> fails E) {
+pub fn check_all<E>(run: fn(Workload, Size) -> List<Call> fails E) {
   counts: List<Size> = match Env.args() {
     [] => [100_000, 1_000_000]
     [text] => [Size.of(text.to_int() else -1) else panic("the argument is a number of entries")]

@@ -3,13 +3,13 @@ import ./model as plain {
   Color, Leading, Model, all_addresses, all_prefixes, bits_of, model_of, windows,
 }
 
-type Step = insert(Leading, Color) | remove(Leading)
+type Operation = insert(Leading, Color) | remove(Leading)
 
-test "a table keeps its entries as a Map does" (steps: List<Step>) {
+test "a table keeps its entries as a Map does" (operations: List<Operation>) {
   for window in windows {
     var table = Table<Color>.new(window.width()), model = Model()
-    for step in steps {
-      match step {
+    for operation in operations {
+      match operation {
         :insert(leading, color) => {
           bits = bits_of(leading)
           expect table.insert(window.prefix(bits), color) == model.get(bits)

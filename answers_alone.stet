@@ -47,8 +47,9 @@ pub spec fn plain_entry<V: Owned + Copy + Key>(
     else plain_entry(table, region.upper(), own else inherited, block)
 }
 
-// Whether each region of the plan has the plain algorithm's choices, and would state the same one.
-spec fn Plan.is_plain(self, table: Trie<V>, region: Block) -> Bool {
+// Whether each region of the outline has the plain algorithm's choices, and would state the same
+// one.
+spec fn Outline.is_plain(self, table: Trie<V>, region: Block) -> Bool {
   choices = plain_choices(table, region) else return false
   @has_choices(choices) and identical(@best, choices.first()) and match @shape {
     :flat => is_flat(table, region, @best)
@@ -60,7 +61,7 @@ spec fn Plan.is_plain(self, table: Trie<V>, region: Block) -> Bool {
 }
 
 // Whether the view has the table's answers throughout its region.
-spec fn sees<V: Owned + Copy + Key>(view: View<V>, table: Trie<V>) -> Bool {
+spec fn is_view_of<V: Owned + Copy + Key>(view: View<V>, table: Trie<V>) -> Bool {
   every address: U128 {
     if view.region.contains(address) { identical(view.answer(address), table.answer(address)) }
   }
