@@ -217,5 +217,5 @@ The table's tests also compare it with a slow model that shares none of its code
 
 ## What's checked at run time
 Recursion goes down at most a few times for each bit, but the stack's depth isn't proved. Nor are a few
-conversions, counts and indexes, or four `panic`s in notation.stet, which say that a length or a number
+conversions, counts and indexes, or four `panic`s in calls/notation.stet, which say that a length or a number
 fits its width.

@@ -1,7 +1,7 @@
 // The arithmetic of prefixes. A prefix's addresses are a block, whatever the table's width, and
 // the other modules only compare blocks, halve them and span them.
 
-part free_bits
+part proofs/free_bits
 
 import u128 { U128 }
 

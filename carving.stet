@@ -1,6 +1,6 @@
 // Takes a block of addresses out of a trie.
 
-part pieces
+part proofs/pieces
 
 import u128 { U128 }
 import ./blocks { Block }

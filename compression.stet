@@ -5,7 +5,7 @@
 // The first pass goes up from the smallest regions, and outlines which answers each would best
 // inherit. The second goes down, and gives a region an entry only if it inherits none of those.
 
-part fewest, answers_alone
+part proofs/fewest, proofs/answers_alone
 
 import u128 { U128 }
 import ./blocks { Block }

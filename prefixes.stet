@@ -3,7 +3,14 @@
 
 pub module
 
-part backlog, halfway, notation, plans, printing, removals, runs, safety, stages, steps, table
+// The public calls, apart from those on addresses and prefixes, which are in this file.
+part calls/notation, calls/plans, calls/printing, calls/runs, calls/steps, calls/table
+
+// The work of making a plan. The modules that are imported below do the rest of the work.
+part backlog, removals
+
+// These only prove, and none of them is built.
+part proofs/halfway, proofs/safety, proofs/stages
 
 import addr
 import u128 { U128 }

@@ -76,10 +76,6 @@ pub spec fn are_in_order<V: Owned + Copy + Equal>(runs: [Run<V>]) -> Bool {
   }
 }
 
-fn Table.stretch(self, within: Prefix) -> Stretch<V> {
-  Stretch.of(@trie, within.block.first, within.block.last, none)
-}
-
 // Cuts a range until neither table has an edge inside it, and adds the pieces whose answer changes.
 fn add_changes<V: Owned + Copy + Equal>(
   edit runs: List<Run<V>>,

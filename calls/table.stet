@@ -1,5 +1,5 @@
 // The table itself. Its methods check widths and state the package's promises, and the private
-// modules beside it do the work.
+// modules in the top folder do the work.
 
 part of prefixes
 
@@ -291,8 +291,6 @@ pub fn Table.first_difference<V: Owned + Copy + Equal>(self, other: Table<V>) ->
   Address { width: @width, number: try @stretch(all).first_difference(other.stretch(all)) }
 }
 
-fn Table.view(self) -> View<V> { View.of(@trie, space(@width)) }
-
 // Returns the addresses that no entry matches, as the fewest prefixes, lowest first.
 pub fn Table.gaps(self) -> List<Prefix> {
   claim is_ascending(result) and is_fewest(result)
@@ -315,3 +313,10 @@ pub fn Table.gaps_in(self, within: Prefix) -> List<Prefix> fails WrongWidth {
   check_width(@width, within.width)
   as_prefixes(covers.gaps(@view(), within.block), @width)
 }
+
+// The two ways to walk a table. Comparing, the runs and plans use a stretch, and the gaps a view.
+fn Table.stretch(self, within: Prefix) -> Stretch<V> {
+  Stretch.of(@trie, within.block.first, within.block.last, none)
+}
+
+fn Table.view(self) -> View<V> { View.of(@trie, space(@width)) }
