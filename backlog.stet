@@ -47,15 +47,8 @@ fn interleaved<V: Owned + Copy>(
 // for. Each list ends with the removal that's nearest to that place.
 type Backlog<V: Owned + Copy> { ahead: List<Step<V>>, passed: List<Step<V>> }
   claim are_removals(@ahead) and are_removals(@passed)
-  claim every i in 0..@ahead.size {
-    every j in 0..i { @ahead[j].precedes(@ahead[i]) }
-  }
-  claim every i in 0..@passed.size {
-    every j in 0..i { @passed[i].precedes(@passed[j]) }
-  }
-  claim every sooner in @ahead {
-    every later in @passed { sooner.precedes(later) }
-  }
+  claim are_in_listed_order(@ahead) and are_in_listed_order(@passed.reversed())
+  claim all_precede(@ahead, @passed)
 
 spec fn Backlog.holds(self, step: Step<V>) -> Bool {
   is_among(step, @ahead) or is_among(step, @passed)

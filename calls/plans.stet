@@ -180,10 +180,25 @@ spec fn are_removals<V: Owned + Copy>(steps: [Step<V>]) -> Bool {
   every step in steps { step is :remove(_, _) }
 }
 
-// Whether the steps are all adds and changes, in the opposite order to `entries`.
 spec fn are_additions<V: Owned + Copy>(steps: [Step<V>]) -> Bool {
+  (every step in steps { step is not :remove(_, _) }) and additions_go_backward(steps)
+}
+
+// Whether the adds and changes among the steps are in the opposite order to `entries`.
+spec fn additions_go_backward<V: Owned + Copy>(steps: [Step<V>]) -> Bool {
   every i in 0..steps.size {
-    steps[i] is not :remove(_, _) and every j in 0..i { steps[i].precedes(steps[j]) }
+    every j in 0..i {
+      steps[j] is :remove(_, _) or steps[i] is :remove(_, _) or steps[i].precedes(steps[j])
+    }
+  }
+}
+
+// Whether the steps' prefixes are in the order of `entries`.
+spec fn are_in_listed_order<V: Owned + Copy>(steps: [Step<V>]) -> Bool {
+  opaque
+
+  every i in 0..steps.size {
+    every j in 0..i { steps[j].precedes(steps[i]) }
   }
 }
 

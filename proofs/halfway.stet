@@ -185,20 +185,16 @@ proof fn removals_are_sound<V: Owned + Copy + Equal>(
   are_early: Bool,
   step: Step<V>,
 ) {
-  require any listed in removals(held, target, fallback, are_early) { identical(listed, step) }
+  require is_among(step, removals(held, target, fallback, are_early))
   claim step is :remove(_, _) and step.prefix().width == target.width
   claim identical(held.stored(step.prefix().block), step.before())
   claim goes(held, target, fallback, are_early, step.prefix().block)
 
   if held is :node(node) {
     background = kept_value(node, target.trie, fallback) else fallback
-    if any listed in removals(node.lower, target, background, are_early) {
-      identical(listed, step)
-    } {
+    if is_among(step, removals(node.lower, target, background, are_early)) {
       removals_are_sound(node.lower, target, background, are_early, step)
-    } else if any listed in removals(node.upper, target, background, are_early) {
-      identical(listed, step)
-    } {
+    } else if is_among(step, removals(node.upper, target, background, are_early)) {
       removals_are_sound(node.upper, target, background, are_early, step)
     } else {
       prove step.prefix().block == node.block
@@ -206,20 +202,14 @@ proof fn removals_are_sound<V: Owned + Copy + Equal>(
   }
 }
 
-spec fn are_in_listed_order<V: Owned + Copy>(steps: [Step<V>]) -> Bool {
-  opaque
-
-  every i in 0..steps.size {
-    every j in 0..i { steps[j].prefix().block.precedes(steps[i].prefix().block) }
+spec fn all_precede<V: Owned + Copy>(sooner: [Step<V>], later: [Step<V>]) -> Bool {
+  every a in sooner {
+    every b in later { a.precedes(b) }
   }
 }
 
 proof fn joins_in_order<V: Owned + Copy>(sooner: [Step<V>], later: [Step<V>]) {
-  require are_in_listed_order(sooner), are_in_listed_order(later)
-  require every a in sooner {
-    every b in later { a.prefix().block.precedes(b.prefix().block) }
-  }
-
+  require are_in_listed_order(sooner), are_in_listed_order(later), all_precede(sooner, later)
   claim are_in_listed_order(sooner + later)
 }
 
