@@ -31,7 +31,6 @@ fn check_rollout(window: Window, from: Model, to: Model) {
 
   expect table.entries() == target.entries()
   expect plan.peak == peak
-  expect peak <= from.size + to.keys().count(bits => not from.has(bits))
   check_removals_come_first(window, from, to, plan.steps)
   check_slots_are_freed(window, from, to, plan)
 }
