@@ -2,22 +2,23 @@
 
 part of prefixes
 
-// Returns the adds and changes in their order, each followed by the removals that are left inside
-// its prefix, and then the other removals.
+// Returns a plan's second and third parts: the adds and changes, each followed by the removals that
+// are left inside its prefix, and then the other removals.
 fn interleaved<V: Owned + Copy>(
   take additions: List<Step<V>>,
   take late: List<Step<V>>,
-) -> List<Step<V>> {
-  proved require are_additions(additions), are_removals(late), are_in_listed_order(late)
-  claim is_in_stage_order(result) and removes_promptly(result)
+) -> (List<Step<V>>, List<Step<V>>) {
+  proved require are_additions(additions), is_group_of_removals(late)
+  claim are_three_parts([], result.0, result.1)
   claim every step: Step<V> {
-    is_among(step, result) == (is_among(step, old additions) or is_among(step, old late))
+    (is_among(step, result.0) or is_among(step, result.1))
+      == (is_among(step, old additions) or is_among(step, old late))
   }
 
   var steps = List<Step<V>>(), backlog = Backlog { ahead: late, passed: [] }
   for at, addition in take additions {
     // The steps so far are in order, none is lost, and any that's left may still come next.
-    invariant is_in_stage_order(steps) and removes_promptly(steps) and are_all_freed(steps)
+    invariant is_second_part(steps)
     invariant every step: Step<V> {
       (is_among(step, steps) or backlog.holds(step))
         == (is_among(step, (old additions)[..at]) or is_among(step, old late))
@@ -28,7 +29,7 @@ fn interleaved<V: Owned + Copy>(
     }
 
     invariant every step: Step<V> {
-      if backlog.holds(step) { may_follow(steps, step) }
+      if backlog.holds(step) { not is_freed_by(steps, step) }
     }
 
     freed = backlog.take_inside(addition.prefix().block)
@@ -37,9 +38,7 @@ fn interleaved<V: Owned + Copy>(
     steps.append(freed)
   }
 
-  rest = backlog.into_list()
-  proof stays_in_order(steps, rest)
-  steps + rest
+  (steps, backlog.into_list())
 }
 
 // The removals that are still to be made. The adds and changes go backward through the order of
@@ -62,7 +61,7 @@ spec fn Backlog.can_reach(self, block: Block) -> Bool {
 // Takes out the removals inside the block, in the order of `entries`.
 fn Backlog.take_inside(edit self, block: Block) -> List<Step<V>> {
   proved require @can_reach(block)
-  claim @can_reach(block) and are_removals(result) and are_in_listed_order(result)
+  claim @can_reach(block) and is_group_of_removals(result)
   claim every step: Step<V> {
     is_among(step, result) == ((old self).holds(step) and block.covers(step.prefix().block))
   }
@@ -89,7 +88,7 @@ fn Backlog.pass_to(edit self, block: Block) {
 }
 
 fn Backlog.into_list(take self) -> List<Step<V>> {
-  claim are_removals(result) and are_in_listed_order(result)
+  claim is_group_of_removals(result)
   claim every step: Step<V> { is_among(step, result) == (old self).holds(step) }
 
   var Backlog { ahead, passed } = take self
@@ -121,51 +120,16 @@ spec fn is_moved<V: Owned + Copy>(all: [Step<V>], left: [Step<V>], popped: [Step
     }
 }
 
-// Whether each removal was freed by an earlier step.
-spec fn are_all_freed<V: Owned + Copy>(steps: [Step<V>]) -> Bool {
-  every j in 0..steps.size {
-    steps[j] is not :remove(_, _) or any k in 0..j { steps[k].frees(steps[j]) }
-  }
-}
-
-// Whether no add or change so far has freed the step, or should have come after it.
-spec fn may_follow<V: Owned + Copy>(steps: [Step<V>], next: Step<V>) -> Bool {
-  every step in steps {
-    step is :remove(_, _) or step.comes_before(next) and not step.frees(next)
-  }
-}
-
-proof fn stays_in_order<V: Owned + Copy>(steps: [Step<V>], more: [Step<V>]) {
-  require is_in_stage_order(steps), removes_promptly(steps), are_all_freed(steps)
-  require is_in_stage_order(more), removes_promptly(more)
-  require every step in more { may_follow(steps, step) }
-  claim is_in_stage_order(steps + more) and removes_promptly(steps + more)
-
-  all = steps + more
-  prove every i in 0..all.size {
-    every j in 0..i { is_in_turn(all, j, i) }
-  } by {
-    // A later removal is outside the prefix that freed an earlier one, and so is on one side of it.
-    if j < steps.size <= i {
-      prove may_follow(steps, all[i])
-      prove every k in 0..j {
-        if steps[k].frees(steps[j]) { steps[j].comes_before(all[i]) or all[i].precedes(all[k]) }
-      } by {
-        blocks.nested_or_apart(steps[k].prefix().block, all[i].prefix().block)
-      }
-    }
-  }
+// Whether no add or change so far should have come after this one.
+spec fn may_follow<V: Owned + Copy>(steps: [Step<V>], addition: Step<V>) -> Bool {
+  every step in steps { step is :remove(_, _) or addition.precedes(step) }
 }
 
 proof fn group_follows<V: Owned + Copy>(steps: [Step<V>], addition: Step<V>, freed: [Step<V>]) {
-  require is_in_stage_order(steps), removes_promptly(steps), are_all_freed(steps)
-  require addition is not :remove(_, _), may_follow(steps, addition), are_in_listed_order(freed)
-  require every step in freed { addition.frees(step) and may_follow(steps, step) }
-
-  spec longer = steps + [addition] + freed
-  claim is_in_stage_order(longer) and removes_promptly(longer) and are_all_freed(longer)
-
-  stays_in_order(steps, [addition] + freed)
+  require is_second_part(steps), addition is not :remove(_, _), may_follow(steps, addition)
+  require is_group_of_removals(freed)
+  require every step in freed { addition.frees(step) and not is_freed_by(steps, step) }
+  claim is_second_part(steps + [addition] + freed)
 }
 
 spec fn is_among<V: Owned + Copy>(step: Step<V>, steps: [Step<V>]) -> Bool {

@@ -4,7 +4,13 @@
 pub module
 
 // The public calls, apart from those on addresses and prefixes, which are in this file.
-part calls/notation, calls/plans, calls/printing, calls/runs, calls/steps, calls/table
+part calls/notation
+part calls/plan_order
+part calls/plans
+part calls/printing
+part calls/runs
+part calls/steps
+part calls/table
 
 // The work of making a plan. The modules that are imported below do the rest of the work.
 part backlog, removals

@@ -13,10 +13,19 @@ pub data Plan<V: Owned + Copy> { steps: List<Step<V>>, peak: Size }
 // that goes is removed after them, or as soon as one that stays around it has taken its step.
 pub fn Table.plan_to<V: Owned + Copy + Equal>(self, target: Table<V>) -> Plan<V> fails WrongWidth {
   claim fails == (target.width != @width)
+  claim if succeeds { are_in_plan_order(result.steps) } by {
+    @plan_is_in_order(target, result.steps)
+  }
+
+  claim if succeeds { @removes_first(target, result.steps) } by {
+    @plan_removes_first(target, result.steps)
+  }
+
+  claim if succeeds { @is_safe(target, result.steps) } by { @plan_is_safe(target, result.steps) }
   claim if succeeds {
-    @has_differences(target, result.steps)
-      and are_distinct(result.steps)
-      and has_two_stages(result.steps)
+    @has_differences(target, result.steps) and are_distinct(result.steps)
+  } by {
+    @plan_has_differences(target, result.steps)
   }
 
   claim if succeeds {
@@ -27,46 +36,34 @@ pub fn Table.plan_to<V: Owned + Copy + Equal>(self, target: Table<V>) -> Plan<V>
     @plan_arrives(target, result.steps)
   }
 
-  claim if succeeds { @is_safe(target, result.steps) }
-  claim if succeeds { @removes_first(target, result.steps) }
-  claim if succeeds { removes_promptly(result.steps) }
   claim if succeeds { @has_peak(result.steps, result.peak) }
   claim if succeeds {
     adds = result.steps.count(step => step is :add(_, _))
     result.peak <= @size + max(0, adds - first_addition(result.steps))
+  } by {
+    growth_is_bounded(result.steps)
   }
 
   check_width(@width, target.width)
-  var steps = List<Step<V>>(), late = List<Step<V>>()
-  list_removals(
-    edit steps,
-    edit late,
-    @trie,
-    target,
-    target.stretch(Prefix.everything(@width)),
-    none,
-  )
-  additions = @additions_to(target)
-
-  spec early = steps
-  spec wanted = additions
-  proof @late_removals_are_in_order(target)
-  steps.append(interleaved(additions, late))
-  proof {
-    rest = steps[early.size..]
-    @early_removals_are_a_stage(target)
-    @rest_is_a_stage(target, wanted, rest)
-    prove identical(steps[..early.size], early) and identical(steps[early.size..], rest)
-    prove @has_stages(target, steps)
-    @stages_make_plan(target, steps)
-    @plan_is_safe(target, steps)
-    @plan_removes_first(target, steps)
-    first_removals_stay_prompt(early, rest)
-    growth_is_bounded(steps)
-  }
-
+  steps = @steps_to(target)
   peak = @peak_during(steps)
   Plan { steps, peak }
+}
+
+fn Table.steps_to<V: Owned + Copy + Equal>(self, target: Table<V>) -> List<Step<V>> {
+  proved require target.width == @width
+  claim @is_plan_to(target, result)
+
+  var first = List<Step<V>>(), late = List<Step<V>>()
+  everything = target.stretch(Prefix.everything(@width))
+  list_removals(edit first, edit late, @trie, target, everything, none)
+  additions = @additions_to(target)
+
+  spec wanted = additions
+  proof @removals_are_groups(target)
+  (second, third) = interleaved(additions, late)
+  proof @parts_make_plan(target, wanted, first, second, third)
+  first + second + third
 }
 
 fn Table.peak_during(self, steps: [Step<V>]) -> Size {
@@ -110,6 +107,10 @@ fn Table.additions_to<V: Owned + Copy + Equal>(self, target: Table<V>) -> List<S
   }
 
   steps
+}
+
+spec fn are_additions<V: Owned + Copy>(steps: [Step<V>]) -> Bool {
+  (every step in steps { step is not :remove(_, _) }) and additions_go_backward(steps)
 }
 
 spec fn Table.has_additions<V: Owned + Copy + Equal>(
@@ -162,72 +163,6 @@ pub spec fn are_distinct<V: Owned + Copy>(steps: [Step<V>]) -> Bool {
   every i in 0..steps.size {
     every j in 0..i { steps[j].prefix() != steps[i].prefix() }
   }
-}
-
-// For claims: whether the steps are a stage of removals alone, and then a stage with the rest.
-pub spec fn has_two_stages<V: Owned + Copy>(steps: [Step<V>]) -> Bool {
-  any count in 0..=steps.size { is_split_at(steps, count) }
-}
-
-spec fn is_split_at<V: Owned + Copy>(steps: [Step<V>], count: Int) -> Bool {
-  0 <= count <= steps.size
-    and are_removals(steps[..count])
-    and is_in_stage_order(steps[..count])
-    and is_in_stage_order(steps[count..])
-}
-
-spec fn are_removals<V: Owned + Copy>(steps: [Step<V>]) -> Bool {
-  every step in steps { step is :remove(_, _) }
-}
-
-spec fn are_additions<V: Owned + Copy>(steps: [Step<V>]) -> Bool {
-  (every step in steps { step is not :remove(_, _) }) and additions_go_backward(steps)
-}
-
-// Whether the adds and changes among the steps are in the opposite order to `entries`.
-spec fn additions_go_backward<V: Owned + Copy>(steps: [Step<V>]) -> Bool {
-  every i in 0..steps.size {
-    every j in 0..i {
-      steps[j] is :remove(_, _) or steps[i] is :remove(_, _) or steps[i].precedes(steps[j])
-    }
-  }
-}
-
-// Whether the steps' prefixes are in the order of `entries`.
-spec fn are_in_listed_order<V: Owned + Copy>(steps: [Step<V>]) -> Bool {
-  opaque
-
-  every i in 0..steps.size {
-    every j in 0..i { steps[j].precedes(steps[i]) }
-  }
-}
-
-// Whether the adds and changes are in the opposite order to `entries`, and the removals come after
-// them in the same order as `entries`, unless they've been freed.
-spec fn is_in_stage_order<V: Owned + Copy>(steps: [Step<V>]) -> Bool {
-  every i in 0..steps.size {
-    every j in 0..i { is_in_turn(steps, j, i) }
-  }
-}
-
-// A removal may go ahead of the steps for prefixes that are listed before the one that freed it.
-spec fn is_in_turn<V: Owned + Copy>(steps: [Step<V>], sooner: Int, later: Int) -> Bool {
-  0 <= sooner < later < steps.size
-    and (steps[sooner].comes_before(steps[later]) or any k in 0..sooner {
-      steps[k].frees(steps[sooner]) and steps[later].precedes(steps[k])
-    })
-}
-
-spec fn Step.comes_before(self, later: Step<V>) -> Bool {
-  if later is :remove(_, _) {
-    self is not :remove(_, _) or @precedes(later)
-  } else {
-    self is not :remove(_, _) and later.precedes(self)
-  }
-}
-
-spec fn Step.precedes(self, other: Step<V>) -> Bool {
-  @prefix().block.precedes(other.prefix().block)
 }
 
 // For claims: whether each address keeps its old answer for some of the steps, and has its new one
@@ -289,25 +224,6 @@ spec fn Table.misroutes<V: Owned + Copy + Equal>(
   address: Address,
 ) -> Bool {
   @answer(address) != start.answer(address) and @answer(address) != target.answer(address)
-}
-
-// For claims: whether each add or change is followed by the removals that are left inside its
-// prefix, before any other step.
-pub spec fn removes_promptly<V: Owned + Copy>(steps: [Step<V>]) -> Bool {
-  every later in 0..steps.size {
-    every between in 0..later {
-      every sooner in 0..between {
-        if steps[sooner].frees(steps[later]) { steps[sooner].frees(steps[between]) }
-      }
-    }
-  }
-}
-
-// Whether this is an add or a change, and the other step removes an entry inside its prefix.
-spec fn Step.frees(self, other: Step<V>) -> Bool {
-  self is not :remove(_, _)
-    and other is :remove(_, _)
-    and @prefix().block.covers(other.prefix().block)
 }
 
 // For claims: whether the table holds this many entries at some point in the steps, and never more.

@@ -124,7 +124,7 @@ proof fn Table.turns_once<V: Owned + Copy + Equal>(
   live: Table<V>,
   address: Address,
 ) {
-  require @has_differences(target, steps), is_in_stage_order(steps)
+  require @has_differences(target, steps), are_last_two_parts(steps)
   require 0 <= count <= steps.size, live.is_result_of(self, steps[..count])
   claim identical(
     live.answer(address),
@@ -155,7 +155,7 @@ proof fn Table.turns_once<V: Owned + Copy + Equal>(
       } by {
         prove turn < steps.size and steps[turn] is :add(_, _)
         if position_of(steps, prefix) < turn {
-          prove steps[turn].precedes(steps[position_of(steps, prefix)])
+          inner_addition_comes_first(steps, position_of(steps, prefix), turn)
         }
       }
 
@@ -171,8 +171,8 @@ proof fn Table.turns_once<V: Owned + Copy + Equal>(
         if target.stored(longest) is none {
           later = steps[position_of(steps, prefix)]
           if staying is some(found) { blocks.nested_or_apart(prefix.block, found.block) }
-          prove is_in_turn(steps, turn, position_of(steps, prefix))
-          prove steps[turn] is :remove(_, _) and not steps[turn].comes_before(later)
+          inner_removal_was_freed(steps, turn, position_of(steps, prefix))
+          prove steps[turn] is :remove(_, _) and later.prefix().block.covers(longest.block)
           prove every k in 0..turn {
             if steps[k].frees(steps[turn]) {
               steps[k].prefix().contains(address) and target.stored(steps[k].prefix()) is not none

@@ -3,28 +3,32 @@
 
 part of prefixes
 
-// The number of steps in the first stage.
+// The number of steps in a plan's first part.
 spec fn Table.early_count<V: Owned + Copy + Equal>(self, target: Table<V>) -> Int {
   claim result >= 0
 
   removals(@trie, target, none, true).size
 }
 
-spec fn Table.is_stage<V: Owned + Copy + Equal>(self, target: Table<V>, steps: [Step<V>]) -> Bool {
-  @has_differences(target, steps) and is_in_stage_order(steps)
-}
-
-spec fn Table.has_stages<V: Owned + Copy + Equal>(
+// Whether the steps are in a plan's order, with a first part that leads to the halfway table, and
+// two more that lead from there to the target.
+spec fn Table.is_plan_to<V: Owned + Copy + Equal>(
   self,
   target: Table<V>,
   steps: [Step<V>],
 ) -> Bool {
-  (halfway, split) = (@halfway_to(target), @early_count(target))
+  (halfway, second) = (@halfway_to(target), @early_count(target))
   target.width == @width
-    and split <= steps.size
-    and are_removals(steps[..split])
-    and @is_stage(halfway, steps[..split])
-    and halfway.is_stage(target, steps[split..])
+    and second <= steps.size
+    and @has_differences(halfway, steps[..second])
+    and halfway.has_differences(target, steps[second..])
+    and is_group_of_removals(steps[..second])
+    and are_last_two_parts(steps[second..])
+}
+
+// A plan's first part meets this too, as a third part with no second.
+spec fn are_last_two_parts<V: Owned + Copy>(steps: [Step<V>]) -> Bool {
+  any third in 0..=steps.size { are_three_parts([], steps[..third], steps[third..]) }
 }
 
 proof fn Table.halfway_keeps_what_stays<V: Owned + Copy + Equal>(self, target: Table<V>) {
@@ -37,17 +41,98 @@ proof fn Table.halfway_keeps_what_stays<V: Owned + Copy + Equal>(self, target: T
   }
 }
 
-proof fn Table.early_removals_are_a_stage<V: Owned + Copy + Equal>(self, target: Table<V>) {
+proof fn Table.removals_are_groups<V: Owned + Copy + Equal>(self, target: Table<V>) {
+  claim every are_early: Bool {
+    is_group_of_removals(removals(@trie, target, none, are_early))
+  } by {
+    removals_are_in_order(@trie, target, none, are_early)
+    prove every step in removals(@trie, target, none, are_early) { step is :remove(_, _) } by {
+      removals_are_sound(@trie, target, none, are_early, step)
+    }
+  }
+}
+
+proof fn Table.parts_make_plan<V: Owned + Copy + Equal>(
+  self,
+  target: Table<V>,
+  additions: [Step<V>],
+  first: [Step<V>],
+  second: [Step<V>],
+  third: [Step<V>],
+) {
+  spec late = removals(@trie, target, none, false)
+
+  require target.width == @width, @has_additions(target, additions)
+  require identical(first, removals(@trie, target, none, true)),
+    are_three_parts(first, second, third)
+  require every step: Step<V> {
+    (is_among(step, second) or is_among(step, third))
+      == (is_among(step, additions) or is_among(step, late))
+  }
+
+  claim @is_plan_to(target, first + second + third)
+
+  (steps, rest) = (first + second + third, second + third)
+  @early_removals_lead_halfway(target)
+  @rest_leads_to_target(target, additions, rest)
+  prove identical(steps[..first.size], first) and identical(steps[first.size..], rest)
+  prove identical(rest[..second.size], second) and identical(rest[second.size..], third)
+  prove are_last_two_parts(rest)
+}
+
+proof fn Table.plan_is_in_order<V: Owned + Copy + Equal>(self, target: Table<V>, steps: [Step<V>]) {
+  require @is_plan_to(target, steps)
+  claim are_in_plan_order(steps)
+
+  second = @early_count(target)
+  rest = steps[second..]
+  prove every count in 0..=rest.size {
+    if are_three_parts([], rest[..count], rest[count..]) { are_in_plan_order(steps) }
+  } by {
+    third = second + count
+    prove identical(rest[..count], steps[second..third])
+      and identical(rest[count..], steps[third..])
+    prove are_three_parts(steps[..second], steps[second..third], steps[third..])
+  }
+}
+
+// No step comes before an add or a change that's inside its prefix.
+proof fn inner_addition_comes_first<V: Owned + Copy>(steps: [Step<V>], sooner: Int, later: Int) {
+  require are_last_two_parts(steps), 0 <= sooner < later < steps.size
+  claim steps[later] is :remove(_, _)
+    or not steps[sooner].prefix().block.covers(steps[later].prefix().block)
+}
+
+// A removal only comes before a step around it if it's been freed by one in between the two.
+proof fn inner_removal_was_freed<V: Owned + Copy>(steps: [Step<V>], sooner: Int, later: Int) {
+  require are_last_two_parts(steps), 0 <= sooner < later < steps.size
+  claim if steps[sooner] is :remove(_, _)
+      and steps[later].prefix().block.covers(steps[sooner].prefix().block) {
+    any k in 0..sooner {
+      steps[k].frees(steps[sooner]) and steps[later].precedes(steps[k])
+    }
+  }
+
+  (inner, outer) = (steps[sooner], steps[later])
+  if inner is :remove(_, _) and outer.prefix().block.covers(inner.prefix().block) {
+    prove any k in 0..sooner { steps[k].frees(inner) }
+    prove every k in 0..sooner {
+      if steps[k].frees(inner) { outer.precedes(steps[k]) }
+    } by {
+      blocks.nested_or_apart(steps[k].prefix().block, outer.prefix().block)
+      prove not steps[k].frees(outer)
+    }
+  }
+}
+
+proof fn Table.early_removals_lead_halfway<V: Owned + Copy + Equal>(self, target: Table<V>) {
   require target.width == @width
 
   spec early = removals(@trie, target, none, true)
-  claim are_removals(early) and @is_stage(@halfway_to(target), early)
+  claim @has_differences(@halfway_to(target), early)
 
-  removals_are_in_order(@trie, target, none, true)
   @halfway_keeps_what_stays(target)
-  prove every step in early {
-    step is :remove(_, _) and @is_difference(@halfway_to(target), step)
-  } by {
+  prove every step in early { @is_difference(@halfway_to(target), step) } by {
     removals_are_sound(@trie, target, none, true, step)
   }
 
@@ -56,17 +141,7 @@ proof fn Table.early_removals_are_a_stage<V: Owned + Copy + Equal>(self, target:
   }
 }
 
-proof fn Table.late_removals_are_in_order<V: Owned + Copy + Equal>(self, target: Table<V>) {
-  spec late = removals(@trie, target, none, false)
-  claim are_removals(late) and are_in_listed_order(late)
-
-  removals_are_in_order(@trie, target, none, false)
-  prove every step in late { step is :remove(_, _) } by {
-    removals_are_sound(@trie, target, none, false, step)
-  }
-}
-
-proof fn Table.rest_is_a_stage<V: Owned + Copy + Equal>(
+proof fn Table.rest_leads_to_target<V: Owned + Copy + Equal>(
   self,
   target: Table<V>,
   additions: [Step<V>],
@@ -74,12 +149,12 @@ proof fn Table.rest_is_a_stage<V: Owned + Copy + Equal>(
 ) {
   spec late = removals(@trie, target, none, false)
 
-  require target.width == @width, @has_additions(target, additions), is_in_stage_order(rest)
+  require target.width == @width, @has_additions(target, additions)
   require every step: Step<V> {
     is_among(step, rest) == (is_among(step, additions) or is_among(step, late))
   }
 
-  claim @halfway_to(target).is_stage(target, rest)
+  claim @halfway_to(target).has_differences(target, rest)
 
   halfway = @halfway_to(target)
   @halfway_keeps_what_stays(target)
@@ -96,23 +171,34 @@ proof fn Table.rest_is_a_stage<V: Owned + Copy + Equal>(
   }
 }
 
-proof fn Table.stage_is_distinct<V: Owned + Copy + Equal>(
+proof fn Table.parts_are_distinct<V: Owned + Copy + Equal>(
   self,
   target: Table<V>,
   steps: [Step<V>],
 ) {
-  require @is_stage(target, steps)
+  require @has_differences(target, steps), are_last_two_parts(steps)
   claim are_distinct(steps)
+
+  prove every i in 0..steps.size {
+    every j in 0..i { steps[j].prefix() != steps[i].prefix() }
+  } by {
+    inner_addition_comes_first(steps, j, i)
+    inner_removal_was_freed(steps, j, i)
+  }
 }
 
-proof fn Table.stages_make_plan<V: Owned + Copy + Equal>(self, target: Table<V>, steps: [Step<V>]) {
-  require @has_stages(target, steps)
-  claim @has_differences(target, steps) and are_distinct(steps) and has_two_stages(steps)
+proof fn Table.plan_has_differences<V: Owned + Copy + Equal>(
+  self,
+  target: Table<V>,
+  steps: [Step<V>],
+) {
+  require @is_plan_to(target, steps)
+  claim @has_differences(target, steps) and are_distinct(steps)
 
   (halfway, split) = (@halfway_to(target), @early_count(target))
   @halfway_keeps_what_stays(target)
-  @stage_is_distinct(halfway, steps[..split])
-  halfway.stage_is_distinct(target, steps[split..])
+  prove are_distinct(steps[..split])
+  halfway.parts_are_distinct(target, steps[split..])
   prove every i in 0..split { @is_difference(halfway, steps[i]) }
   prove every i in split..steps.size { halfway.is_difference(target, steps[i]) }
 }
@@ -140,10 +226,9 @@ proof fn Table.first_stage_arrives<V: Owned + Copy + Equal>(
   target: Table<V>,
   steps: [Step<V>],
 ) {
-  require @has_stages(target, steps)
+  require @is_plan_to(target, steps)
   claim @halfway_to(target).is_result_of(self, steps[..@early_count(target)])
 
-  @stage_is_distinct(@halfway_to(target), steps[..@early_count(target)])
   @plan_arrives(@halfway_to(target), steps[..@early_count(target)])
 }
 
@@ -170,7 +255,7 @@ proof fn Table.turns_in_one_stage<V: Owned + Copy + Equal>(
   live: Table<V>,
   address: Address,
 ) {
-  require @has_stages(target, steps)
+  require @is_plan_to(target, steps)
   require 0 <= count <= steps.size, live.is_result_of(self, steps[..count])
   claim identical(
     live.answer(address),
@@ -188,6 +273,7 @@ proof fn Table.turns_in_one_stage<V: Owned + Copy + Equal>(
   prove not halfway.misroutes(self, target, address)
   @first_stage_arrives(target, steps)
   if count <= split {
+    removals_are_a_third_part(steps[..split])
     @turns_once(halfway, steps[..split], count, live, address)
   } else {
     prove every prefix: Prefix {
@@ -201,7 +287,7 @@ proof fn Table.turns_in_one_stage<V: Owned + Copy + Equal>(
 }
 
 proof fn Table.plan_is_safe<V: Owned + Copy + Equal>(self, target: Table<V>, steps: [Step<V>]) {
-  require @has_stages(target, steps)
+  require @is_plan_to(target, steps)
   claim @is_safe(target, steps)
 
   prove every count in 0..=steps.size {
@@ -274,7 +360,7 @@ proof fn Table.plan_removes_first<V: Owned + Copy + Equal>(
   target: Table<V>,
   steps: [Step<V>],
 ) {
-  require @has_stages(target, steps)
+  require @is_plan_to(target, steps)
   claim @removes_first(target, steps)
 
   (halfway, split) = (@halfway_to(target), @early_count(target))
@@ -283,7 +369,7 @@ proof fn Table.plan_removes_first<V: Owned + Copy + Equal>(
   // The second stage begins with an add or a change, if it has any.
   prove count == split or count == steps.size by {
     if split < count < steps.size {
-      prove steps[split..][0].comes_before(steps[split..][count - split])
+      second_part_begins_with_addition(steps[split..], count - split)
     }
   }
 
@@ -301,9 +387,11 @@ proof fn Table.plan_removes_first<V: Owned + Copy + Equal>(
   }
 }
 
-proof fn first_removals_stay_prompt<V: Owned + Copy>(early: [Step<V>], rest: [Step<V>]) {
-  require are_removals(early), removes_promptly(rest)
-  claim removes_promptly(early + rest)
+proof fn second_part_begins_with_addition<V: Owned + Copy>(steps: [Step<V>], addition: Int) {
+  require are_last_two_parts(steps),
+    0 <= addition < steps.size,
+    steps[addition] is not :remove(_, _)
+  claim steps[0] is not :remove(_, _)
 }
 
 // The table never holds more than it would if every later removal waited until the end.
@@ -316,4 +404,11 @@ proof fn growth_is_bounded<V: Owned + Copy>(steps: [Step<V>]) {
     prove growth(steps[..split]) == -split
     prove growth(steps[split..count]) <= steps[split..count].count(step => step is :add(_, _))
   }
+}
+
+proof fn removals_are_a_third_part<V: Owned + Copy>(steps: [Step<V>]) {
+  require is_group_of_removals(steps)
+  claim are_last_two_parts(steps)
+
+  prove are_three_parts([], steps[..0], steps[0..])
 }
