@@ -119,19 +119,3 @@ spec fn is_moved<V: Owned + Copy>(all: [Step<V>], left: [Step<V>], popped: [Step
       is_among(step, all) == (is_among(step, left) or is_among(step, popped))
     }
 }
-
-// Whether no add or change so far should have come after this one.
-spec fn may_follow<V: Owned + Copy>(steps: [Step<V>], addition: Step<V>) -> Bool {
-  every step in steps { step is :remove(_, _) or addition.precedes(step) }
-}
-
-proof fn group_follows<V: Owned + Copy>(steps: [Step<V>], addition: Step<V>, freed: [Step<V>]) {
-  require is_second_part(steps), addition is not :remove(_, _), may_follow(steps, addition)
-  require is_group_of_removals(freed)
-  require every step in freed { addition.frees(step) and not is_freed_by(steps, step) }
-  claim is_second_part(steps + [addition] + freed)
-}
-
-spec fn is_among<V: Owned + Copy>(step: Step<V>, steps: [Step<V>]) -> Bool {
-  any listed in steps { identical(listed, step) }
-}

@@ -16,7 +16,13 @@ part calls/table
 part backlog, removals
 
 // These only prove, and none of them is built.
-part proofs/halfway, proofs/safety, proofs/stages
+part proofs/plan/arrival
+part proofs/plan/assembly
+part proofs/plan/first_removals
+part proofs/plan/halfway
+part proofs/plan/order
+part proofs/plan/peak
+part proofs/plan/safety
 
 import addr
 import u128 { U128 }

@@ -68,41 +68,6 @@ pub proof fn Trie.covering_is_answer(self, single: Block) {
   claim identical(@covering(single), @answer(single.first))
 }
 
-// The answer that an address would have if one block's entry were removed.
-pub spec fn Trie.answer_without(self, skipped: Block, address: U128) -> V? {
-  claim if @answer(address) is none { result is none }
-
-  :node(node) = self else return none
-  if not node.block.contains(address) { return none }
-  node.lower.answer_without(skipped, address)
-    else node.upper.answer_without(skipped, address)
-    else if node.block == skipped { none } else { node.value }
-}
-
-// Where that answer is from, if there is one.
-pub spec fn Trie.innermost_without(self, skipped: Block, address: U128) -> Block? {
-  claim if result is some(found) {
-    found.contains(address)
-      and found != skipped
-      and @stored(found) is not none
-      and identical(@stored(found), @answer_without(skipped, address))
-  } else {
-    @answer_without(skipped, address) is none
-  }
-
-  claim every outer: Block {
-    if outer.contains(address) and outer != skipped and @stored(outer) is not none {
-      result is some(found) and outer.covers(found)
-    }
-  }
-
-  :node(node) = self else return none
-  if not node.block.contains(address) { return none }
-  node.lower.innermost_without(skipped, address)
-    else node.upper.innermost_without(skipped, address)
-    else if node.block == skipped { none } else { node.value.map(_ => node.block) }
-}
-
 pub spec fn Trie.agrees_in(self, region: Block, other: Trie<V>) -> Bool {
   every address: U128 {
     if region.contains(address) { identical(@answer(address), other.answer(address)) }

@@ -1,4 +1,4 @@
-// The order of a plan's steps, in the three parts that README.md gives.
+// For claims: the order of a plan's steps, in the three parts that README.md gives.
 
 part of prefixes
 
@@ -76,4 +76,40 @@ spec fn Step.frees(self, other: Step<V>) -> Bool {
   self is not :remove(_, _)
     and other is :remove(_, _)
     and @prefix().block.covers(other.prefix().block)
+}
+
+// For claims: whether each removal that's left at the first add or change would, in that step's
+// place, give some address an answer that's neither its old one nor its new one.
+pub spec fn Table.removes_first<V: Owned + Copy + Equal>(
+  self,
+  target: Table<V>,
+  steps: [Step<V>],
+) -> Bool {
+  count = first_addition(steps)
+  every later in count..steps.size {
+    every live: Table<V> {
+      if steps[later] is :remove(_, _)
+          and live.is_result_of(self, steps[..count] + [steps[later]]) {
+        any address: Address { live.misroutes(self, target, address) }
+      }
+    }
+  }
+}
+
+// Where the first add or change is, or the number of steps if there's none.
+spec fn first_addition<V: Owned + Copy>(steps: [Step<V>]) -> Int {
+  claim 0 <= result <= steps.size
+  claim result == steps.size or steps[result] is not :remove(_, _)
+  claim every i in 0..result { steps[i] is :remove(_, _) }
+
+  steps.find_where(step => step is not :remove(_, _)) else steps.size
+}
+
+spec fn Table.misroutes<V: Owned + Copy + Equal>(
+  self,
+  start: Table<V>,
+  target: Table<V>,
+  address: Address,
+) -> Bool {
+  @answer(address) != start.answer(address) and @answer(address) != target.answer(address)
 }

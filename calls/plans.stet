@@ -1,4 +1,5 @@
 // Orders the steps from one table to another, so that no address is misrouted on the way.
+// plan_order.stet states that order, and proofs/plan/ has a file for each promise.
 
 part of prefixes
 
@@ -6,11 +7,7 @@ part of prefixes
 pub data Plan<V: Owned + Copy> { steps: List<Step<V>>, peak: Size }
 
 // Returns the steps that turn this table's entries into the target's. Each address goes straight
-// from its old answer to its new one. It begins with removals, until none is left that it can make.
-//
-// After that, of the prefixes that match an address in either table, the longest has to hide the
-// others while they change. So one that stays takes its step before the shorter ones do, and one
-// that goes is removed after them, or as soon as one that stays around it has taken its step.
+// from its old answer to its new one, and slots are freed before they're filled.
 pub fn Table.plan_to<V: Owned + Copy + Equal>(self, target: Table<V>) -> Plan<V> fails WrongWidth {
   claim fails == (target.width != @width)
   claim if succeeds { are_in_plan_order(result.steps) } by {
@@ -188,42 +185,6 @@ pub spec fn Table.is_safe<V: Owned + Copy + Equal>(
       }
     }
   }
-}
-
-// For claims: whether each removal that's left at the first add or change would, in that step's
-// place, give some address an answer that's neither its old one nor its new one.
-pub spec fn Table.removes_first<V: Owned + Copy + Equal>(
-  self,
-  target: Table<V>,
-  steps: [Step<V>],
-) -> Bool {
-  count = first_addition(steps)
-  every later in count..steps.size {
-    every live: Table<V> {
-      if steps[later] is :remove(_, _)
-          and live.is_result_of(self, steps[..count] + [steps[later]]) {
-        any address: Address { live.misroutes(self, target, address) }
-      }
-    }
-  }
-}
-
-// Where the first add or change is, or the number of steps if there's none.
-spec fn first_addition<V: Owned + Copy>(steps: [Step<V>]) -> Int {
-  claim 0 <= result <= steps.size
-  claim result == steps.size or steps[result] is not :remove(_, _)
-  claim every i in 0..result { steps[i] is :remove(_, _) }
-
-  steps.find_where(step => step is not :remove(_, _)) else steps.size
-}
-
-spec fn Table.misroutes<V: Owned + Copy + Equal>(
-  self,
-  start: Table<V>,
-  target: Table<V>,
-  address: Address,
-) -> Bool {
-  @answer(address) != start.answer(address) and @answer(address) != target.answer(address)
 }
 
 // For claims: whether the table holds this many entries at some point in the steps, and never more.

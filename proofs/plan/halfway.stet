@@ -1,5 +1,5 @@
-// The table that a plan's first removals leave, and the proofs that they're safe and that no other
-// removal would be.
+// The halfway table, which is what a plan's first part leaves, and the removals that come before
+// and after it. `list_removals` claims to find just these.
 
 part of prefixes
 
@@ -62,77 +62,13 @@ proof fn pruning_keeps_what_stays<V: Owned + Copy + Equal>(
   }
 }
 
-proof fn pruning_is_safe<V: Owned + Copy + Equal>(
-  held: Trie<V>,
-  target: Trie<V>,
-  fallback: V?,
-  address: U128,
-) {
-  spec left = pruned(held, target, fallback).answer(address)
-  claim if held.answer(address) is none {
-    left is none
-  } else {
-    (left else fallback) == held.answer(address) or (left else fallback) == target.answer(address)
-  }
-
-  if held is :node(node) {
-    background = kept_value(node, target, fallback) else fallback
-    pruning_is_safe(node.lower, target, background, address)
-    pruning_is_safe(node.upper, target, background, address)
-  }
-}
-
-// An address that the entry for this block still has to hide from its fallback.
-spec fn is_needed_by<V: Owned + Copy + Equal>(
-  held: Trie<V>,
-  target: Trie<V>,
-  fallback: V?,
-  block: Block,
-  address: U128,
-) -> Bool {
-  exposed = pruned(held, target, fallback).answer_without(block, address) else fallback
-  block.contains(address)
-    and held.answer(address) is not none
-    and exposed != held.answer(address)
-    and exposed != target.answer(address)
-}
-
-proof fn pruning_leaves_nothing_spare<V: Owned + Copy + Equal>(
-  held: Trie<V>,
-  target: Trie<V>,
-  fallback: V?,
-  block: Block,
-) {
-  require pruned(held, target, fallback).stored(block) is not none, target.stored(block) is none
-  claim any address: U128 { is_needed_by(held, target, fallback, block, address) }
-
-  if held is :node(node) {
-    background = kept_value(node, target, fallback) else fallback
-    lower = pruned(node.lower, target, background)
-    if block == node.block {
-      prove every address: U128 {
-        if decides(node, address) and target.answer(address) != fallback {
-          is_needed_by(held, target, fallback, block, address)
-        }
-      } by {
-        pruning_is_safe(node.lower, target, background, address)
-        pruning_is_safe(node.upper, target, background, address)
-      }
-    } else if lower.stored(block) is not none {
-      pruning_leaves_nothing_spare(node.lower, target, background, block)
-      prove every address: U128 {
-        if is_needed_by(node.lower, target, background, block, address) {
-          is_needed_by(held, target, fallback, block, address)
-        }
-      }
-    } else {
-      pruning_leaves_nothing_spare(node.upper, target, background, block)
-      prove every address: U128 {
-        if is_needed_by(node.upper, target, background, block, address) {
-          is_needed_by(held, target, fallback, block, address)
-        }
-      }
-    }
+proof fn Table.halfway_keeps_what_stays<V: Owned + Copy + Equal>(self, target: Table<V>) {
+  require target.width == @width
+  claim every prefix: Prefix {
+    left = @halfway_to(target).stored(prefix)
+    identical(left, @stored(prefix)) or left is none and target.stored(prefix) is none
+  } by {
+    pruning_keeps_what_stays(@trie, target.trie, none, prefix.block)
   }
 }
 
@@ -199,51 +135,6 @@ proof fn removals_are_sound<V: Owned + Copy + Equal>(
     } else {
       prove step.prefix().block == node.block
     }
-  }
-}
-
-spec fn all_precede<V: Owned + Copy>(sooner: [Step<V>], later: [Step<V>]) -> Bool {
-  every a in sooner {
-    every b in later { a.precedes(b) }
-  }
-}
-
-proof fn joins_in_order<V: Owned + Copy>(sooner: [Step<V>], later: [Step<V>]) {
-  require are_in_listed_order(sooner), are_in_listed_order(later), all_precede(sooner, later)
-  claim are_in_listed_order(sooner + later)
-}
-
-proof fn removals_are_in_order<V: Owned + Copy + Equal>(
-  held: Trie<V>,
-  target: Table<V>,
-  fallback: V?,
-  are_early: Bool,
-) {
-  spec steps = removals(held, target, fallback, are_early)
-  claim every step in steps { held is :node(top) and top.block.covers(step.prefix().block) }
-  claim are_in_listed_order(steps)
-
-  if held is :node(node) {
-    background = kept_value(node, target.trie, fallback) else fallback
-    removals_are_in_order(node.lower, target, background, are_early)
-    removals_are_in_order(node.upper, target, background, are_early)
-    lower = removals(node.lower, target, background, are_early)
-    upper = removals(node.upper, target, background, are_early)
-    own = own_removal(node, target, fallback, are_early)
-    prove every step in lower {
-      node.block.lower().covers(step.prefix().block) and not node.block.is_single()
-    }
-
-    prove every step in upper {
-      node.block.upper().covers(step.prefix().block) and not node.block.is_single()
-    }
-
-    prove every step in own + lower {
-      step.prefix().block == node.block or node.block.lower().covers(step.prefix().block)
-    }
-
-    joins_in_order(own, lower)
-    joins_in_order(own + lower, upper)
   }
 }
 
