@@ -2,7 +2,7 @@
 
 import prefixes { Address, Prefix, Table }
 import random
-import u128 { U128 }
+import ./helpers/inputs { random_prefix }
 
 // The allowance for a clock's noise, and for one call being a little slower than the other.
 const slack = 2ms
@@ -25,12 +25,6 @@ fn check<V: Owned + Copy + Equal>(name: Str, table: Table<V>, other: Table<V>, e
   }
 
   panic("comparing was too slow in every run")
-}
-
-fn random_prefix(width: Int, length: Int, edit rng: random.Rng) -> Prefix {
-  number = U128 { high: rng.next(), low: rng.next() }.shr(128 - width)
-  address = Address.of_u128(width, number) else panic("the number fits the width")
-  Prefix.containing(address, length) else panic("the length fits the width")
 }
 
 // A million IPv6 hosts, of which all but every hundredth repeat the default.

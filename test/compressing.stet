@@ -1,9 +1,10 @@
 // Checks that a table with ties at every level compresses about as quickly as any other of its
 // size.
 
-import prefixes { Address, Prefix, Table }
+import prefixes { Table }
 import random
 import u128 { U128 }
+import ./helpers/inputs { prefix_at, prefix_at_u128, random_number }
 
 // The most that a table may take, compared with as many adjacent hosts that all differ.
 const max_ratio = 2.0
@@ -11,19 +12,13 @@ const max_ratio = 2.0
 // A busy machine can hold up any call once, so only one that's slow in every run counts.
 const max_runs = 6
 
-// The prefix that starts at `number`, and has this many free bits.
-fn block_at(number: U128, free_bits: Int) -> Prefix {
-  address = Address.of_u128(128, number) else panic("any number fits the width")
-  Prefix.containing(address, 128 - free_bits) else panic("the length fits the width")
-}
-
 fn bit(place: Int) -> U128 { U128 { low: 1 }.shl(place) }
 
 // The first 2^bits hosts, whose values repeat after `period` of them.
 fn hosts(bits: Int, period: Int) -> Table<Text> {
   var table = Table<Text>.new(128)
   for index in 0..1 << bits {
-    table.insert(block_at(U128 { low: u64(index) }, 0), "hop {index % period}")
+    table.insert(prefix_at(128, index, 128), "hop {index % period}")
   }
 
   table
@@ -51,8 +46,10 @@ fn check(name: Str, table: Table<Text>, all_different: Table<Text>) {
 fn check_two_values() {
   var table = hosts(20, 2)
   for level in 20..128 {
-    table.insert(block_at(bit(level), level - 1), if level < 127 { "hop 0" } else { "hop 1" })
-    table.insert(block_at(bit(level).bit_or(bit(level - 1)), level - 1), "hop 1")
+    (lower, upper) = (bit(level), bit(level).bit_or(bit(level - 1)))
+    length = 128 - (level - 1)
+    table.insert(prefix_at_u128(128, lower, length), if level < 127 { "hop 0" } else { "hop 1" })
+    table.insert(prefix_at_u128(128, upper, length), "hop 1")
   }
 
   if table.size != 1_048_792 or table.compressed().size != 524_396 { panic("a size is wrong") }
@@ -84,18 +81,18 @@ fn check_drawn_table(seed: u64) {
   for level in bits..127 {
     for quarter, value in pattern[level % pattern.size].quarters(level, last_value) {
       start = bit(level).bit_or(U128 { low: u64(quarter) }.shl(level - 2))
-      table.insert(block_at(start, level - 2), value)
+      table.insert(prefix_at_u128(128, start, 128 - (level - 2)), value)
     }
   }
 
-  table.insert(block_at(bit(127), 127), last_value)
+  table.insert(prefix_at_u128(128, bit(127), 1), last_value)
 
   // Flipping bits swaps the halves at those levels.
-  flips = [u128.zero, u128.max_value, U128 { high: rng.next(), low: rng.next() }][rng.below(3)]
+  flips = [u128.zero, u128.max_value, random_number(128, edit rng)][rng.below(3)]
   var moved = Table<Text>.new(128)
   for entry in table.entries() {
     start = entry.prefix.first().number.bit_xor(flips)
-    moved.insert(block_at(start, 128 - entry.prefix.length()), entry.value)
+    moved.insert(prefix_at_u128(128, start, entry.prefix.length()), entry.value)
   }
 
   check("{period} values under {pattern}", moved, hosts(bits, 1 << bits))

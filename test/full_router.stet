@@ -1,15 +1,10 @@
 // Checks that a router with a million routes can be compressed with one spare slot.
 
-import prefixes { Address, Prefix, Table }
-import ./timing { Call, Stopwatch }
+import prefixes { Table }
+import ./helpers/inputs { prefix_at }
+import ./helpers/timing { Call, Stopwatch }
 
 const route_count = 1_000_000
-
-// The /24 with this number, counting from 0.0.0.0/24.
-fn route(number: Int) -> Prefix {
-  address = Address.of(32, u64(number * 256)) else panic("the number fits the width")
-  Prefix.containing(address, 24) else panic("the length fits the width")
-}
 
 fn check(name: Str, table: Table<Text>, step_count: Int) {
   compressed = table.compressed()
@@ -28,8 +23,8 @@ fn check(name: Str, table: Table<Text>, step_count: Int) {
 fn main() {
   var pairs = Table<Text>.new(32), all_different = Table<Text>.new(32)
   for index in 0..route_count {
-    pairs.insert(route(index / 2 * 4 + index % 2), "east")
-    all_different.insert(route(index), "hop {index}")
+    pairs.insert(prefix_at(32, (index / 2 * 4 + index % 2) * 256, 24), "east")
+    all_different.insert(prefix_at(32, index * 256, 24), "hop {index}")
   }
 
   check("pairs with a gap after each", pairs, 1_500_000)

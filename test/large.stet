@@ -1,13 +1,13 @@
 // Checks the package's answers and its speed on large tables.
 
-import prefixes { Entry }
 import random
-import ./timing { Call, Stopwatch, Workload }
+import ./helpers/inputs { Workload }
+import ./helpers/timing { Call, Stopwatch }
 
 // Returns the calls that were over their limits.
 fn run(workload: Workload, count: Size) -> List<Call> {
-  var rng = random.new(1), entries = List<Entry<Text>>()
-  for index in 0..count { entries.push(workload.entry(index, edit rng)) }
+  var rng = random.new(1)
+  entries = workload.entries(count, edit rng)
 
   Console.print(workload.name)
   var watch = Stopwatch.new(count)

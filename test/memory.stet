@@ -1,9 +1,9 @@
 // Checks that each entry or step in a call's result holds its own values, and that the call makes
 // no other copy of a broad entry's value for each of the entries under it.
 
-import prefixes { Address, Entry, Prefix, Step, Table, undo_steps }
-import u128 { U128 }
+import prefixes { Entry, Prefix, Step, Table, undo_steps }
 import unix { Process }
+import ./helpers/inputs { prefix_at }
 
 const megabyte = 1_000_000
 const entry_count = 10_000
@@ -15,12 +15,6 @@ const allowance = 60 * megabyte
 fn peak_memory() -> Int {
   :ok(_, _, bytes) = Process.resource_usage() else panic("a process can measure itself")
   bytes
-}
-
-fn prefix_at(width: Int, number: Int, length: Int) -> Prefix {
-  address =
-    Address.of_u128(width, U128 { low: u64(number) }) else panic("the number fits the width")
-  Prefix.containing(address, length) else panic("the length fits the width")
 }
 
 // Makes each call on a table that has one large value, over hosts that are `spacing` apart.

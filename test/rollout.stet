@@ -1,8 +1,9 @@
 // Checks the answers and the speed of a review and a rollout on large tables.
 
-import prefixes { Entry, Prefix, Table, undo_steps }
+import prefixes { Entry, Table, undo_steps }
 import random
-import ./timing { Call, Stopwatch, Workload }
+import ./helpers/inputs { Workload, prefix_at }
+import ./helpers/timing { Call, Stopwatch }
 
 // A table without the default, in which a quarter of the entries are kept, a quarter have another
 // value, and half have made way for new ones.
@@ -21,8 +22,8 @@ fn successor(workload: Workload, entries: [Entry<Text>], edit rng: random.Rng) -
 
 // Returns the calls that were over their limits.
 fn run(workload: Workload, count: Size) -> List<Call> {
-  var rng = random.new(1), entries = List<Entry<Text>>()
-  for index in 0..count { entries.push(workload.entry(index, edit rng)) }
+  var rng = random.new(1)
+  entries = workload.entries(count, edit rng)
   table = workload.table(entries)
   target = successor(workload, entries, edit rng)
   samples = entries.first_items(1000).map(entry => entry.prefix)
@@ -74,9 +75,8 @@ fn time_removals(workload: Workload, table: Table<Text>, edit watch: Stopwatch) 
   // Every entry goes, and a chain of them is nested around the lowest addresses. A plan that looked
   // at all of each one's addresses would be far over the limit.
   var nested = copy table
-  lowest = Prefix.everything(workload.width).first()
   for length in 0..workload.width {
-    nested.insert(Prefix.containing(lowest, length) else panic("the length fits"), "level {length}")
+    nested.insert(prefix_at(workload.width, 0, length), "level {length}")
   }
 
   watch.restart()

@@ -1,45 +1,8 @@
-// What the timed scripts share: large tables, and limits on the time that each call takes on them.
-// A script takes the number of entries. By default that's 100,000, so that a slow call fails early,
-// and then a million, which is about the size of the Internet's IPv4 routing table.
+// Limits on the time that each call takes on large tables.
 
-import prefixes { Address, Entry, Prefix, Table }
 import random
 import u128 { U128 }
-
-pub table Workload | width: Int | shortest: Int | longest: Int {
-  // Nested routes with a few hundred next hops.
-  ipv4_routes      | 32         | 16            | 24
-  // Lone addresses under a default, which leave about 100 empty levels above each entry.
-  ipv6_hosts       | 128        | 128           | 128
-  // Neighbors that all differ, under a staircase of other values. Every value is then a choice at
-  // every level, which is the most that compression can have to weigh.
-  all_different    | 128        | 128           | 128
-}
-
-pub fn Workload.entry(self, index: Int, edit rng: random.Rng) -> Entry<Text> {
-  number = match self {
-    :all_different => U128 { low: u64(index) }
-    :ipv4_routes | :ipv6_hosts => U128 { high: rng.next(), low: rng.next() }.shr(128 - @width)
-  }
-
-  address = Address.of_u128(@width, number) else panic("the number fits the width")
-  length = max(@shortest, @longest - rng.next().trailing_zeros())
-  prefix = Prefix.containing(address, length) else panic("the length fits the width")
-  Entry { prefix, value: "hop {if self is :all_different { index } else { rng.below(300) }}" }
-}
-
-pub fn Workload.table(self, entries: [Entry<Text>]) -> Table<Text> {
-  var table = Table<Text>.new(@width)
-  if @width == 128 { table.insert(Prefix.everything(128), "hop 0") }
-  if self is :all_different {
-    for zeros in 0..128 {
-      table.insert(Prefix.parse("{"0".repeat(zeros)}1".pad_end(128, '*')), "step {zeros}")
-    }
-  }
-
-  for entry in entries { table.insert(entry.prefix, entry.value) }
-  table
-}
+import ./inputs { Workload, random_number }
 
 // Times are counted in yardsticks, so that the limits suit a machine of any speed. Each limit is
 // three or four times what the call takes on its slowest workload.
@@ -64,7 +27,7 @@ pub table Call | limit: F64 {
 // the package's code.
 fn yardstick(count: Size) -> Duration {
   var rng = random.new(1), map = Map<U128, Text>()
-  keys = List.filled_by(count, _ => U128 { high: rng.next(), low: rng.next() })
+  keys = List.filled_by(count, _ => random_number(128, edit rng))
   start = Clock.monotonic()
   for index, key in keys.sorted() { map[key] = "hop {index}" }
   if map.size != count { panic("the keys all differ") }
@@ -115,6 +78,9 @@ pub fn check<E>(name: Str, count: Size, run: fn() -> List<Call> fails E) {
   panic("a call was over its limit in every run")
 }
 
+// Checks every workload. The script's argument is the number of entries. By default that's 100,000,
+// so that a slow call fails early, and then a million, which is about the size of the Internet's
+// IPv4 routing table.
 pub fn check_all<E>(run: fn(Workload, Size) -> List<Call> fails E) {
   counts: List<Size> = match Env.args() {
     [] => [100_000, 1_000_000]
