@@ -3,16 +3,17 @@
 import prefixes { Address, Prefix, Table }
 import random
 import ./helpers/inputs { random_prefix }
+import ./helpers/timing
 
 // The allowance for a clock's noise, and for one call being a little slower than the other.
 const slack = 2ms
 const max_ratio = 1.5
 
-// A busy machine often holds up a call this short, so only one that's slow in every run counts.
+// A busy machine often holds up a call this short, so it gets more runs than most.
 const max_runs = 10
 
 fn check<V: Owned + Copy + Equal>(name: Str, table: Table<V>, other: Table<V>, expected: Address?) {
-  for _ in 0..max_runs {
+  timing.check(name, max_runs, () => {
     start = Clock.monotonic()
     runs = table.changes_to(other)
     middle = Clock.monotonic()
@@ -21,10 +22,9 @@ fn check<V: Owned + Copy + Equal>(name: Str, table: Table<V>, other: Table<V>, e
     Console.print("{name}: {comparing.ms()} ms to compare, and {listing.ms()} ms to list the runs")
 
     if found != expected or runs.first()?.first != expected { panic("the difference is wrong") }
-    if (comparing - slack).float_seconds() <= max_ratio * listing.float_seconds() { return }
-  }
-
-  panic("comparing was too slow in every run")
+    limit = max_ratio * listing.float_seconds()
+    if (comparing - slack).float_seconds() <= limit { [] } else { [:compare] }
+  })
 }
 
 // A million IPv6 hosts, of which all but every hundredth repeat the default.

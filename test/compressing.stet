@@ -5,11 +5,12 @@ import prefixes { Table }
 import random
 import u128 { U128 }
 import ./helpers/inputs { prefix_at, prefix_at_u128, random_number }
+import ./helpers/timing
 
 // The most that a table may take, compared with as many adjacent hosts that all differ.
 const max_ratio = 2.0
 
-// A busy machine can hold up any call once, so only one that's slow in every run counts.
+// These calls are short, so they get a few more runs than most.
 const max_runs = 6
 
 fn bit(place: Int) -> U128 { U128 { low: 1 }.shl(place) }
@@ -33,13 +34,11 @@ fn time_to_compress(table: Table<Text>) -> Duration {
 }
 
 fn check(name: Str, table: Table<Text>, all_different: Table<Text>) {
-  for _ in 0..max_runs {
+  timing.check(name, max_runs, () => {
     (time, usual) = (time_to_compress(table), time_to_compress(all_different))
     Console.print("{name}: {time.ms()} ms, and {usual.ms()} ms for hosts that all differ")
-    if time.float_seconds() <= max_ratio * usual.float_seconds() { return }
-  }
-
-  panic("compressing was too slow in every run")
+    if time.float_seconds() <= max_ratio * usual.float_seconds() { [] } else { [:compress] }
+  })
 }
 
 // Two values tie among a million hosts, and at every level above them but the top.

@@ -8,7 +8,7 @@ const route_count = 1_000_000
 
 fn check(name: Str, table: Table<Text>, step_count: Int) {
   compressed = table.compressed()
-  timing.check(name, route_count, () => {
+  timing.check(name, timing.usual_runs, () => {
     Console.print(name)
     var watch = Stopwatch.new(route_count)
     plan = table.plan_to(compressed)

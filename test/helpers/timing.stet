@@ -56,17 +56,12 @@ pub fn Stopwatch.lap(edit self, call: Call, detail: Str) {
   @restart()
 }
 
-// A busy machine can hold up any call once, so only one that's slow in every run counts.
-const max_runs = 4
+pub const usual_runs = 4
 
-// A smaller table is done too soon to judge its times.
-const min_timed_count = 100_000
-
-// `run` returns the calls that were over their limits.
-pub fn check<E>(name: Str, count: Size, run: fn() -> List<Call> fails E) {
+// A busy machine can hold up any call once, so only one that's slow in every run counts. `run`
+// returns the calls that were over their limits.
+pub fn check<E>(name: Str, max_runs: Int, run: fn() -> List<Call> fails E) {
   var too_slow = run()
-  if count < min_timed_count { return }
-
   for _ in 1..max_runs {
     if too_slow.is_empty() { return }
     again = run()
@@ -74,9 +69,12 @@ pub fn check<E>(name: Str, count: Size, run: fn() -> List<Call> fails E) {
   }
 
   if too_slow.is_empty() { return }
-  Console.print("Too slow on {count} {name}: {too_slow}")
+  Console.print("Too slow on {name}: {too_slow}")
   panic("a call was over its limit in every run")
 }
+
+// A smaller table is done too soon to judge its times.
+const min_timed_count = 100_000
 
 // Checks every workload. The script's argument is the number of entries. By default that's 100,000,
 // so that a slow call fails early, and then a million, which is about the size of the Internet's
@@ -89,6 +87,12 @@ pub fn check_all<E>(run: fn(Workload, Size) -> List<Call> fails E) {
   }
 
   for count in counts {
-    for workload in Workload.all { check(workload.name, count, () => run(workload, count)) }
+    for workload in Workload.all {
+      if count < min_timed_count {
+        _ = run(workload, count)
+      } else {
+        check("{count} {workload.name}", usual_runs, () => run(workload, count))
+      }
+    }
   }
 }
