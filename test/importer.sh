@@ -2,14 +2,7 @@
 # Adds the package to a new project, as README.md says to, and releases a program that uses it with
 # values of several types.
 
-set -eu
-package=$PWD
-folder=$(mktemp -d)
-trap 'rm -rf "$folder"' EXIT
-
-stet new "$folder/user" tool empty > /dev/null
-cd "$folder/user"
-stet add "$package" net/prefixes > /dev/null
+. test/helpers/project.sh
 
 cat > src/main.stet <<'END'
 import net/prefixes { Address, Prefix, Table, from_range, undo_steps }

@@ -2,17 +2,9 @@
 # Prints the package's results from a project that imports it. Stet prints a record by its parts
 # inside the package, but not outside, so no test in this project can show that a user can.
 
-set -eu
-package=$PWD
-folder=$(mktemp -d)
-trap 'rm -rf "$folder"' EXIT
+. test/helpers/project.sh
 
-stet run demo/main.stet > "$folder/demo"
-
-stet new "$folder/user" tool empty > /dev/null
-cd "$folder/user"
-stet add "$package" net/prefixes > /dev/null
-
+(cd "$package" && stet run demo/main.stet) > ../demo
 sed 's|^import prefixes |import net/prefixes |' "$package/demo/main.stet" > src/main.stet
 stet run > printed
 diff ../demo printed
