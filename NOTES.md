@@ -34,8 +34,6 @@ Uncovered counts as an answer in all of these.
     function with a `proved require` is private or `internal`, and never `pub`.
 
 ## Other rules
-- "Fewest" is among tables without reject entries: every entry has a value, and none covers an
-  uncovered address. A user who wants them can add a default whose value means "reject".
 - If several values would serve a prefix equally well, compressing states the first in the prefix's
   list. One address lists its own answer. A larger prefix lists the values that both of its halves
   do, in the lower half's order. If they share none, it joins their lists, with the longer one first,

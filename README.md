@@ -1,9 +1,16 @@
 # prefixes
-A Stet package for tables that give values to blocks of addresses, such as routes, firewall zones or
-a numbering plan. The longest prefix that matches an address decides its answer, and a table can be
-rewritten into the fewest entries that give the same answers.
+This is a Stet package for tables that give values to blocks of addresses, such as routes, firewall
+zones or a numbering plan. A block is called a prefix, since its addresses share their leading bits, and
+a prefix with a value is an entry. The longest prefix that matches an address decides its answer. If
+none matches, the address is uncovered.
 
-Add it to your project with `stet add PATH/TO/THIS/FOLDER net/prefixes`, and then:
+The package's main job is to compress a table into the fewest entries that give the same answers. It
+can also show what a change would do, and plan how to roll it out to a router that's carrying traffic.
+
+## Compressing a table
+Add the package to your project with `stet add PATH/TO/THIS/FOLDER net/prefixes`. Then put this program
+in src/main.stet, and run it with `stet run`. It fills a table for 32-bit addresses, looks one up, and
+compresses three entries into two.
 
 ```stet
 import net/prefixes { Address, Prefix, Table }
@@ -13,62 +20,24 @@ fn main() {
   routes.insert(Prefix.parse("10.0.0.0/24"), "east")
   routes.insert(Prefix.parse("10.0.1.0/24"), "west")
   routes.insert(Prefix.parse("10.0.2.0/23"), "east")
-  Console.print(routes.lookup(Address.parse("10.0.1.9")) else "no route")  // west
+  Console.print(routes.lookup(Address.parse("10.0.1.9")) else "no route")
 
-  // 10.0.0.0/22 east, and then 10.0.1.0/24 west
   for entry in routes.compressed().entries() { Console.print("{entry.prefix} {entry.value}") }
 }
 ```
-demo/main.stet is a longer program, which also carves, compares, lists gaps and rolls a change out.
+It prints:
+```text
+west
+10.0.0.0/22 east
+10.0.1.0/24 west
+```
 
-## Addresses and prefixes
-Each has a width, from 1 to 128 bits. `parse` reads IP notation (`10.1.2.3`, `2001:db8::/32`) and bit
-notation (`10110011`, `101*****`). They print in IP notation if the width is 32 or 128, and otherwise
-in bits. A prefix in IP notation needs its length, so one host is `10.1.2.3/32`. A call that mixes
-widths fails with `WrongWidth` and changes nothing, except that `contains` and `covers` just say no.
-
-| Call | What it does |
-|-|-|
-| `Address.of(width, number)`, `of_u128` | Makes an address from a number, or returns none if it doesn't fit. |
-| `Prefix.containing(address, length)` | Keeps an address's first `length` bits. `Prefix.everything(width)` keeps none. |
-| `from_ip`, `to_ip`, `from_net`, `to_net` | Convert to and from the types in std's `addr`. |
-| `first()`, `last()`, `length()`, `contains(address)`, `covers(prefix)`, `bits()` | Describe a prefix. |
-| `prefix.subtract(hole)` | Returns what's left of a prefix without another. |
-| `from_range(first, last)` | Returns the prefixes for a range, including both ends. |
-
-## Tables
-Values can be of any type that can be copied. To compare tables they need `==`, and to compress one
-they have to be able to be a Map's key, so they can't be floats. NaN agrees with nothing, so a table
-disagrees with itself wherever that's its answer.
-
-| Call | What it does |
-|-|-|
-| `insert(prefix, value)`, `get(prefix)`, `remove(prefix)` | Work on the entry for exactly that prefix. |
-| `lookup(address)` | Returns the address's answer, or none if it's uncovered. `longest_match` returns the whole entry. |
-| `entries()`, `size` | List the entries in address order, and count them. |
-| `carve(hole)` | Uncovers a block, by dropping the entries inside it and splitting those around it. |
-| `gaps()`, `gaps_in(prefix)` | List the uncovered addresses. |
-| `compressed()` | Returns a table with the same answers and the fewest entries. |
-| `first_difference(other)` | Returns the lowest address on which two tables disagree, or none. |
-
-`subtract`, `from_range` and the gaps give the fewest prefixes that will do, lowest first.
-
-With a million entries, an insert or a lookup takes 1 to 2 µs, and compressing about a second. Comparing
-takes about as long as listing the runs (below), or less. That's half a second for a table and its
-compressed form, and about a second for two with different prefixes. All the times on this page are for
-values that are quick to compare, such as numbers or short texts.
+An uncovered address stays uncovered, so no compressed entry reaches over a gap. If your router has
+entries that reject traffic, add a default whose value means "reject", and the result may be smaller.
 
 Tables with the same answers compress to the same entries, so a table that can't shrink may still be
 rewritten. For example, 10.0.0.0/24 east and 10.0.1.0/24 west become 10.0.0.0/23 east and 10.0.1.0/24
 west. Compare the two sizes before you roll a compressed table out.
-
-Each entry or step in a result holds its own values. No call copies a broad entry's value for the entries
-under it beyond that, but a result can need far more memory than the table did. If 10.0.0.0/8 has a
-value of 20,000 bytes, and every even /24 inside it is east, then compressing gives that value to 32,768
-entries, which take 680 MB. Listing those entries, or planning their rollout, takes as much again.
-
-The gaps can far outnumber the entries. There are 11 million around 100,000 scattered IPv6 hosts, and
-listing them takes 800 MB. `gaps_in` lists a part at a time.
 
 ## Reviewing a change and rolling it out
 A router takes a new table one entry at a time, while it carries traffic. A plan orders those steps so
@@ -84,8 +53,11 @@ them:
 Within each group of removals, a prefix comes before those inside it.
 
 So moving routes to an unused block takes no spare slots, and a summary's parts go as soon as it's in.
-But it still has to be added first, so a plan to a smaller table may need some. The peak isn't always
-the lowest that a safe order could have.
+But it still has to be added first, so a plan to a smaller table may need some. A plan's peak is the
+most entries that the router holds on the way. It isn't always the lowest that a safe order could have.
+
+This program lists the addresses whose answer will change, and then sends a plan's steps to a router.
+If the router refuses one, it undoes those that it has sent.
 
 ```stet
 import net/prefixes { Prefix, Step, Table, undo_steps }
@@ -102,7 +74,6 @@ fn main() {
   target.insert(Prefix.parse("10.0.0.0/8"), "west")
   target.insert(Prefix.parse("10.0.0.0/10"), "east")
 
-  // 10.64.0.0 to 10.255.255.255: east -> west
   for run in live.changes_to(target) {
     Console.print("{run.first} to {run.last}: {run.before else "-"} -> {run.after else "-"}")
   }
@@ -124,7 +95,48 @@ fn main() {
   }
 }
 ```
+It prints:
+```text
+10.64.0.0 to 10.255.255.255: east -> west
+room for 2
+10.0.0.0/10: - -> east
+10.0.0.0/8: east -> west
+```
 
+## The calls
+A call that mixes widths fails with `WrongWidth` and changes nothing, except that `contains` and
+`covers` just say no.
+
+### Addresses and prefixes
+Each has a width, from 1 to 128 bits. `parse` reads IP notation (`10.1.2.3`, `2001:db8::/32`) and bit
+notation (`10110011`, `101*****`). They print in IP notation if the width is 32 or 128, and otherwise
+in bits. A prefix in IP notation needs its length, so one host is `10.1.2.3/32`.
+
+| Call | What it does |
+|-|-|
+| `Address.of(width, number)`, `of_u128` | Makes an address from a number, or returns none if it doesn't fit. |
+| `Prefix.containing(address, length)` | Keeps an address's first `length` bits. `Prefix.everything(width)` keeps none. |
+| `from_ip`, `to_ip`, `from_net`, `to_net` | Convert to and from the types in std's `addr`. |
+| `first()`, `last()`, `length()`, `contains(address)`, `covers(prefix)`, `bits()` | Describe a prefix. |
+| `prefix.subtract(hole)` | Returns what's left of a prefix without another. |
+| `from_range(first, last)` | Returns the prefixes for a range, including both ends. |
+
+### Tables
+`Table<V>.new(width)` makes an empty table whose values are of type `V`.
+
+| Call | What it does |
+|-|-|
+| `insert(prefix, value)`, `get(prefix)`, `remove(prefix)` | Work on the entry for exactly that prefix. |
+| `lookup(address)` | Returns the address's answer, or none if it's uncovered. `longest_match` returns the whole entry. |
+| `entries()`, `size` | List the entries in address order, and count them. |
+| `carve(hole)` | Uncovers a block, by dropping the entries inside it and splitting those around it. |
+| `gaps()`, `gaps_in(prefix)` | List the uncovered addresses. |
+| `compressed()` | Returns a table with the same answers and the fewest entries. |
+| `first_difference(other)` | Returns the lowest address on which two tables disagree, or none. |
+
+`subtract`, `from_range` and the gaps give the fewest prefixes that will do, lowest first.
+
+### Changes and plans
 | Call | What it does |
 |-|-|
 | `changes_to(target)`, `changes_in(prefix, target)` | List the `Run`s of addresses whose answer changes, lowest first. Each has `first`, `last`, `before` and `after`, where an answer of none means uncovered. |
@@ -137,15 +149,53 @@ can make your own. An add fits only if its prefix has no entry, and the others o
 stated old value.
 
 Runs are as long as possible, and needn't be prefixes. They borrow their answers from the two tables, so
-copy any that you'll need once a table has changed. Values need `==`, except to undo. Keep NaN out of a
-rollout, since it always counts as changed, and a step that expects it never fits.
+copy any that you'll need once a table has changed.
 
-An `Entry`, a `Run`, a `Step` or a `Plan` prints on one line, as in `add(11.0.0.0/8, "east")`, if its
-values can be printed by themselves. Stet doesn't allow that of an optional, `()` or a list of bytes, so
-with those, print the parts that you need.
+## Limits and costs
+### Values
+- A table's values can be of any type that can be copied.
+- They need `==` to compare tables, list runs, make a plan or apply steps. `undo_steps` doesn't need it.
+- To compress a table, they have to be able to be a Map's key, so they can't be floats.
+- NaN agrees with nothing, so a table disagrees with itself wherever that's its answer. Keep it out of a
+  rollout, since it always counts as changed, and a step that expects it never fits. So a step that adds
+  NaN can't be undone.
+- A plan leaves 0.0 where the target has -0.0, since those are `==`.
+- An `Entry`, a `Run`, a `Step` or a `Plan` prints on one line, as in `add(11.0.0.0/8, "east")`, if its
+  values can be printed by themselves. Stet doesn't allow that of an optional, `()` or a list of bytes,
+  so with those, print the parts that you need.
 
-With a million entries in each table, listing the runs takes about a second, and planning two. Applying
-a million steps takes one to three, and a few steps cost about twice as much as a few inserts.
+### Time
+These times are for a million entries in each table, with values that are quick to compare, such as
+numbers or short texts.
+- An insert or a lookup takes 1 to 2 µs.
+- Compressing takes about a second.
+- Listing the runs takes about a second, and planning takes two.
+- Comparing takes about as long as listing the runs, or less. That's half a second for a table and its
+  compressed form, and about a second for two with different prefixes.
+- Applying a million steps takes one to three seconds, and a few steps cost about twice as much as a few
+  inserts.
+
+### Memory
+Each entry or step in a result holds its own values. No call copies a broad entry's value for the entries
+under it beyond that, but a result can need far more memory than the table did. If 10.0.0.0/8 has a
+value of 20,000 bytes, and every even /24 inside it is east, then compressing gives that value to 32,768
+entries, which take 680 MB. Listing those entries, or planning their rollout, takes as much again.
+
+The gaps can far outnumber the entries. There are 11 million around 100,000 scattered IPv6 hosts, and
+listing them takes 800 MB. `gaps_in` lists a part at a time.
+
+## Running the demo and the checks
+Run these commands in this folder.
+
+| Command | What it does |
+|-|-|
+| `stet run demo/main.stet` | Runs a longer program, which also carves, compares, lists gaps and rolls a change out. |
+| `stet test` | Runs the tests. |
+| `stet test --thorough --scripts` | Runs the tests on more inputs, and then the scripts in test/, which check speed, memory and use from another project. It takes about two minutes. |
+| `stet prove --thorough` | Proves the claims. It takes about a minute. |
+
+A change has to pass the last two. AGENTS.md says where things are in the code, and NOTES.md has the
+rules that must always hold.
 
 ## What's proved
 - A prefix of length n holds exactly the addresses of its width that share its first n bits.
@@ -185,8 +235,8 @@ a million steps takes one to three, and a few steps cost about twice as much as 
 
 The proofs cover every width, but they have limits:
 - They say what a call does if it returns, so they don't rule out a panic.
-- They're checked with Text or Int values. Some don't hold for floats: a step that adds NaN can't be
-  undone, and a plan leaves 0.0 where the target has -0.0, since those are `==`.
+- They're checked with Text or Int values. Some don't hold for floats, because of NaN and -0.0 (see
+  "Values" above).
 - They rely on what std says of `U128`, `List`, `Map` and `Set`.
 - The proof that the same answers compress to the same entries assumes that merging two sets of values
   returns. `stet prove` lists that under Assumed, as `try_merge`.
@@ -196,22 +246,26 @@ that relies on the rules is proved again for your type of value. The prover can'
 `compressed` if the value is an optional, or a tuple that holds one. Use a record there.
 
 ## What's only tested
-- Parsing, printing, and converting to and from std's `addr`. test/printing.sh prints the results, and
-  runs the demo, from a project that imports the package.
-- That the same answers always give the same runs, and the same entries the same plan.
-- That compressing a million routes in the layouts of test/full_router.stet takes one spare slot.
-- Which of a step's values `before()` and `after()` return. The claims about steps rely on those.
-- The failures' messages, and which width a `WrongWidth` calls the expected one.
-- That a program which imports the package can be released, with nothing of the package's to prove
+- Parsing, printing, and converting to and from std's `addr` are tested. test/printing.sh prints the
+  results, and runs the demo, from a project that imports the package.
+- The programs on this page print what it says that they do (test/readme.sh).
+- Compressing breaks ties by the rule in NOTES.md.
+- The same answers always give the same runs, and the same entries give the same plan.
+- Compressing a million routes in the layouts of test/full_router.stet takes one spare slot.
+- A step's `before()` and `after()` each return the right one of its values. The claims about steps rely
+  on those.
+- The failures have the right messages, and a `WrongWidth` calls the right width the expected one.
+- A program that imports the package can be released, with nothing of the package's to prove
   (test/importer.sh).
-- That a call makes no copies of a broad entry's value for the entries under it, beyond those that its
-  result holds (test/memory.stet). Nothing else about memory is checked.
-- Speed. test/large.stet times `insert`, `remove`, `lookup`, `entries`, `carve`, `gaps`, `compressed`
-  and `first_difference` on 100,000 and a million entries, and test/rollout.stet times the runs,
-  `plan_to`, `apply` and `undo_steps`. They fail if a call gets about four to six times slower than it
-  is on its slowest workload, compared with a job of std's that's timed in the same run. The other
-  calls aren't timed. test/comparing.stet times `first_difference` against the runs, where entries repeat
-  the one above them, and test/compressing.stet times `compressed` where values tie at every level.
+- A call makes no copies of a broad entry's value for the entries under it, beyond those that its result
+  holds (test/memory.stet). Nothing else about memory is checked.
+- The main calls are timed. test/large.stet times `insert`, `remove`, `lookup`, `entries`, `carve`,
+  `gaps`, `compressed` and `first_difference` on 100,000 and a million entries, and test/rollout.stet
+  times the runs, `plan_to`, `apply` and `undo_steps`. They fail if a call gets about four to six times
+  slower than it is on its slowest workload, compared with a job of std's that's timed in the same run.
+  The other calls aren't timed. test/comparing.stet times `first_difference` against the runs, where
+  entries repeat the one above them, and test/compressing.stet times `compressed` where values tie at
+  every level.
 
 The table's tests also compare it with a slow model that shares none of its code (tests/model.tests).
 
