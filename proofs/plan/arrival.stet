@@ -42,7 +42,6 @@ proof fn Table.plan_arrives<V: Owned + Copy + Equal>(self, target: Table<V>, ste
   prove every i in 0..steps.size {
     @stored_after(steps[..i], steps[i].prefix()) == steps[i].before()
   } by {
-    prove position_of(steps, steps[i].prefix()) == i
     @stored_partway(target, steps, i, steps[i].prefix())
   }
 

@@ -58,7 +58,6 @@ proof fn Table.parts_make_plan<V: Owned + Copy + Equal>(
   (steps, rest) = (first + second + third, second + third)
   @early_removals_lead_halfway(target)
   @rest_leads_to_target(target, additions, rest)
-  prove identical(steps[..first.size], first) and identical(steps[first.size..], rest)
   prove identical(rest[..second.size], second) and identical(rest[second.size..], third)
   prove are_last_two_parts(rest)
 }

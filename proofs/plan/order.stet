@@ -11,11 +11,6 @@ proof fn Table.plan_is_in_order<V: Owned + Copy + Equal>(self, target: Table<V>,
   rest = steps[second..]
   prove every count in 0..=rest.size {
     if are_three_parts([], rest[..count], rest[count..]) { are_in_plan_order(steps) }
-  } by {
-    third = second + count
-    prove identical(rest[..count], steps[second..third])
-      and identical(rest[count..], steps[third..])
-    prove are_three_parts(steps[..second], steps[second..third], steps[third..])
   }
 }
 
@@ -85,13 +80,6 @@ proof fn group_follows<V: Owned + Copy>(steps: [Step<V>], addition: Step<V>, fre
   require is_group_of_removals(freed)
   require every step in freed { addition.frees(step) and not is_freed_by(steps, step) }
   claim is_second_part(steps + [addition] + freed)
-}
-
-proof fn removals_are_a_third_part<V: Owned + Copy>(steps: [Step<V>]) {
-  require is_group_of_removals(steps)
-  claim are_last_two_parts(steps)
-
-  prove are_three_parts([], steps[..0], steps[0..])
 }
 
 proof fn second_part_begins_with_addition<V: Owned + Copy>(steps: [Step<V>], addition: Int) {

@@ -72,7 +72,6 @@ proof fn Table.turns_once_in_plan<V: Owned + Copy + Equal>(
   prove not halfway.misroutes(self, target, address)
   @first_part_arrives(target, steps)
   if count <= second {
-    removals_are_a_third_part(steps[..second])
     @turns_once(halfway, steps[..second], count, live, address)
   } else {
     prove every prefix: Prefix {
