@@ -60,7 +60,10 @@ fn Table.steps_to<V: Owned + Copy + Equal>(self, target: Table<V>) -> List<Step<
   proof @removals_are_groups(target)
   (second, third) = interleaved(additions, late)
   proof @parts_make_plan(target, wanted, first, second, third)
-  first + second + third
+
+  // Appending the two parts one at a time takes more memory.
+  first.append(second + third)
+  first
 }
 
 fn Table.peak_during(self, steps: [Step<V>]) -> Size {
